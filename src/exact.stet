@@ -1,0 +1,28 @@
+// Exact arithmetic on numbers of any size.
+import big { Integer }
+
+pub type Positive = Integer where not it.negative and not it.is_zero()
+
+// Divides, rounding down, so that the remainder is never negative.
+pub fn divide(dividend: Integer, divisor: Positive) -> big.Division {
+  claim result.quotient.value() * divisor.value() + result.remainder.value() == dividend.value()
+  claim 0 <= result.remainder.value() < divisor.value()
+
+  dividend.div_rem_floor(divisor) else panic("a positive divisor isn't zero")
+}
+
+// Divides by a small number, which leaves a small remainder.
+pub fn divide_by_int(dividend: Integer, divisor: Int) -> (Integer, Int) {
+  require divisor > 0
+  claim result.0.value() * divisor + result.1 == dividend.value()
+  claim 0 <= result.1 < divisor
+
+  division = divide(dividend, Integer.from_int(divisor))
+  remainder = division.remainder.to_int() else panic("a remainder is less than its divisor")
+  (division.quotient, remainder)
+}
+
+test "division rounds down on both sides of zero" {
+  expect divide_by_int(Integer.from_int(7), 3) == (Integer.from_int(2), 1)
+  expect divide_by_int(Integer.from_int(-7), 3) == (Integer.from_int(-3), 2)
+}
