@@ -47,3 +47,12 @@ pub proof fn numbers_are_in_order(a: Date, b: Date) {
     months_are_in_order(a.year.value(), a.month + 1, b.month)
   }
 }
+
+pub proof fn order_follows_numbers(fictitious: Date, real: Date) {
+  require not fictitious.exists(), real.exists()
+  claim fictitious.precedes(real) == (fictitious.number() <= real.number())
+  claim fictitious.precedes(real) != real.precedes(fictitious)
+
+  if fictitious.precedes(real) { numbers_are_in_order(fictitious, real) }
+  if real.precedes(fictitious) { numbers_are_in_order(real, fictitious) }
+}
