@@ -22,6 +22,27 @@ pub fn divide_by_int(dividend: Integer, divisor: Int) -> (Integer, Int) {
   (division.quotient, remainder)
 }
 
+// A fraction isn't kept in its lowest terms, so `==` tells 1/2 from 2/4.
+pub data Fraction { numerator: Integer, denominator: Positive }
+
+pub fn Fraction.whole(take numerator: Integer) -> Fraction {
+  Fraction { numerator, denominator: Integer.from_int(1) }
+}
+
+pub fn Fraction.add(self, other: Fraction) -> Fraction {
+  numerator = @numerator.mul(other.denominator).add(other.numerator.mul(@denominator))
+  Fraction { numerator, denominator: @denominator.mul(other.denominator) }
+}
+
+pub fn Fraction.sub(self, other: Fraction) -> Fraction {
+  @add(Fraction { numerator: other.numerator.neg(), denominator: other.denominator })
+}
+
+pub fn Fraction.mul(self, other: Fraction) -> Fraction {
+  numerator = @numerator.mul(other.numerator)
+  Fraction { numerator, denominator: @denominator.mul(other.denominator) }
+}
+
 test "division rounds down on both sides of zero" {
   expect divide_by_int(Integer.from_int(7), 3) == (Integer.from_int(2), 1)
   expect divide_by_int(Integer.from_int(-7), 3) == (Integer.from_int(-3), 2)

@@ -1,0 +1,76 @@
+// An old system's clock, and how its ticks relate to dates and times.
+import big { Integer }
+import ./calendars { Calendar }
+import ./dates { Date }
+import ./exact { Fraction, Positive }
+
+const seconds_per_day = 86_400
+
+// A date, and the exact number of seconds since its midnight.
+pub data Instant { date: Date, seconds: Fraction } where is_within_a_day(seconds)
+
+fn is_within_a_day(seconds: Fraction) -> Bool {
+  claim result == (0 <= seconds.numerator.value() < seconds.denominator.value() * seconds_per_day)
+
+  seconds.numerator.compare(Integer.from_int(0)) >= 0
+    and seconds.numerator.compare(seconds.denominator.mul_int(seconds_per_day)) < 0
+}
+
+pub fn midnight(take date: Date) -> Instant {
+  Instant { date, seconds: Fraction.whole(Integer.from_int(0)) }
+}
+
+// This many ticks take this many seconds.
+pub data Rate { ticks: Positive, seconds: Positive }
+
+// `wrap` is the value at which the counter goes back to zero, if it ever does.
+pub data LegacyClock { calendar: Calendar, epoch: Instant, rate: Rate, wrap: Positive? }
+  where calendar.has(epoch.date)
+
+// What a clock means: from its epoch until an instant, it ticks `tick_parts / parts_per_tick`
+// times. That's the days that it counts in between, and the difference in the time of day, at its
+// rate.
+pub spec fn LegacyClock.tick_parts(self, instant: Instant) -> Int {
+  (now, then) = (instant.seconds, @epoch.seconds)
+  days = @calendar.position(instant.date) - @calendar.position(@epoch.date)
+  second_parts = days * seconds_per_day * now.denominator.value() * then.denominator.value()
+    + now.numerator.value() * then.denominator.value()
+    - then.numerator.value() * now.denominator.value()
+  second_parts * @rate.ticks.value()
+}
+
+pub spec fn LegacyClock.parts_per_tick(self, instant: Instant) -> Int {
+  instant.seconds.denominator.value() * @epoch.seconds.denominator.value() * @rate.seconds.value()
+}
+
+// Whether the clock has ticked exactly this many times at the instant.
+pub spec fn LegacyClock.reaches(self, ticks: Int, instant: Instant) -> Bool {
+  @calendar.counts(instant.date) and @tick_parts(instant) == ticks * @parts_per_tick(instant)
+}
+
+// The seconds that the clock's calendar counts from the start of the year 0 until the instant.
+fn LegacyClock.seconds_until(self, instant: Instant) -> Fraction {
+  Fraction.whole(@calendar.days_before(instant.date).mul_int(seconds_per_day)).add(instant.seconds)
+}
+
+// The ticks from the epoch until the instant. A day that the clock doesn't count is placed at the
+// next one that it does.
+pub fn LegacyClock.ticks_at(self, instant: Instant) -> Fraction {
+  claim result.numerator.value() == @tick_parts(instant)
+  claim result.denominator.value() == @parts_per_tick(instant)
+
+  elapsed = @seconds_until(instant).sub(@seconds_until(@epoch))
+  elapsed.mul(Fraction { numerator: @rate.ticks, denominator: @rate.seconds })
+}
+
+pub fn LegacyClock.instant_at(self, ticks: Integer) -> Instant {
+  claim @reaches(ticks.value(), result)
+
+  elapsed = Fraction { numerator: ticks.mul(@rate.seconds), denominator: @rate.ticks }
+  total = @seconds_until(@epoch).add(elapsed)
+  days = exact.divide(total.numerator, total.denominator.mul_int(seconds_per_day))
+  Instant {
+    date: @calendar.date_at(days.quotient),
+    seconds: Fraction { numerator: days.remainder, denominator: total.denominator },
+  }
+}
