@@ -48,6 +48,15 @@ pub spec fn LegacyClock.reaches(self, ticks: Int, instant: Instant) -> Bool {
   @calendar.counts(instant.date) and @tick_parts(instant) == ticks * @parts_per_tick(instant)
 }
 
+// Whether this many ticks in all are the same as `count`, after `wraps` wraps.
+pub spec fn LegacyClock.shows(self, count: Int, wraps: Int, ticks: Int) -> Bool {
+  if @wrap is some(wrap) {
+    ticks == count + wraps * wrap.value()
+  } else {
+    ticks == count and wraps == 0
+  }
+}
+
 // The seconds that the clock's calendar counts from the start of the year 0 until the instant.
 fn LegacyClock.seconds_until(self, instant: Instant) -> Fraction {
   Fraction.whole(@calendar.days_before(instant.date).mul_int(seconds_per_day)).add(instant.seconds)

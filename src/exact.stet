@@ -11,6 +11,12 @@ pub fn divide(dividend: Integer, divisor: Positive) -> big.Division {
   dividend.div_rem_floor(divisor) else panic("a positive divisor isn't zero")
 }
 
+pub fn divide_rounding_up(dividend: Integer, divisor: Positive) -> Integer {
+  claim 0 <= result.value() * divisor.value() - dividend.value() < divisor.value()
+
+  divide(dividend.neg(), divisor).quotient.neg()
+}
+
 // Divides by a small number, which leaves a small remainder.
 pub fn divide_by_int(dividend: Integer, divisor: Int) -> (Integer, Int) {
   require divisor > 0
