@@ -1,0 +1,152 @@
+// Reads the numbers, dates, ranges of years and descriptions of clocks that the user writes.
+import big { Integer, Nat }
+import system
+import time
+import ./calendars { Calendar }
+import ./clocks { Instant, LegacyClock, Rate }
+import ./dates { Date }
+import ./exact { Fraction, Positive }
+import ./search { Years }
+
+pub data Mistake { message: Text }
+
+// Without a limit, a slip of one key could fill the memory. Any number can be written out in full.
+const max_exponent = 9999
+
+fn mistake(take message: Text) -> Mistake { Mistake { message } }
+
+fn digits(text: Str, radix: Int = 10) -> Integer? {
+  require 2 <= radix <= 36
+
+  Nat.parse_radix(text, radix, system.no_limit)?.to_integer()
+}
+
+fn natural(text: Str) -> Integer? {
+  if text.strip_prefix("0x") is some(rest) { return digits(rest, 16) }
+  if text.strip_prefix("0o") is some(rest) { return digits(rest, 8) }
+  (base, some(power)) = text.cut('^') else return digits(text)
+  exponent = try power.parse_digits(10)
+  if exponent > max_exponent { return none }
+  (try digits(base)).pow(Int(exponent))
+}
+
+fn signed(text: Str, unsigned: fn(Str) -> Integer?) -> Integer? {
+  if text.strip_prefix("-") is some(rest) { unsigned(rest)?.neg() } else { unsigned(text) }
+}
+
+fn positive(text: Str) -> Positive? { Positive.of(try natural(text)) }
+
+fn two_digits(text: Str) -> Int? {
+  if text.size == 2 { Int(try text.parse_digits(10)) } else { none }
+}
+
+// The year needs four digits, so that 70-01-01 isn't taken for a day in the year 70.
+fn read_date(text: Str) -> Date? {
+  (year_and_month, day) = text.cut_last('-')
+  (year, month) = year_and_month.cut_last('-')
+  Date {
+    year: try signed(year, rest => if rest.size >= 4 { digits(rest) } else { none }),
+    month: try time.Month.of(try two_digits(try month)),
+    day: try dates.Day.of(try two_digits(try day)),
+  }
+}
+
+// Reads HH:MM:SS, with any number of decimal places, as the seconds since midnight.
+fn read_time(text: Str) -> Fraction? {
+  (whole, places) = text.cut('.')
+  [hours, minutes, seconds] = whole.split(':').list() else return none
+  (hour, minute, second) = (try two_digits(hours), try two_digits(minutes), try two_digits(seconds))
+  if hour > 23 or minute > 59 or second > 59 { return none }
+  total = Fraction.whole(Integer.from_int(hour * 3600 + minute * 60 + second))
+  decimals = places else return total
+  denominator = Integer.from_int(10).pow(decimals.size)
+  total.add(Fraction { numerator: try digits(decimals), denominator })
+}
+
+fn read_instant(text: Str) -> Instant? {
+  (day, time_of_day) = text.cut('T')
+  Instant { date: try read_date(day), seconds: try read_time(time_of_day else "00:00:00") }
+}
+
+fn read_rate(text: Str) -> Rate? {
+  (ticks, seconds) = text.cut('/')
+  Rate { ticks: try positive(ticks), seconds: try positive(seconds else "1") }
+}
+
+fn read_wrap(text: Str) -> Positive? {
+  if text == "none" { return none }
+  positive(text) else fail mistake("wrap={text} isn't a positive whole number or none")
+}
+
+fn read_fictitious_day(text: Str) -> Date {
+  day = read_date(text) else fail mistake("fictitious day '{text}' isn't written like 1900-02-29")
+  if day.is_real() {
+    fail mistake("{day} is a real day, so it can't be fictitious")
+  }
+
+  day
+}
+
+fn read_fields(description: Str) -> Map<Text, Text> {
+  var fields = Map<Text, Text>()
+  for field in description.words() {
+    (name, some(value)) = field.cut('=') else fail mistake("'{field}' isn't written as NAME=VALUE")
+    if name is not ("epoch" | "rate" | "wrap" | "fictitious") {
+      fail mistake("'{name}' isn't epoch, rate, wrap or fictitious")
+    }
+
+    if fields.has(name) { fail mistake("{name}= is given twice") }
+    fields[name] = value
+  }
+
+  fields
+}
+
+// Reads a description such as "epoch=1899-12-31 rate=1/86400 wrap=none fictitious=1900-02-29".
+pub fn read_clock(description: Str) -> LegacyClock {
+  fields = read_fields(description)
+  epoch_text = fields.get("epoch") else fail mistake("epoch= is needed")
+  rate_text = fields.get("rate") else fail mistake("rate= is needed, in ticks per second")
+
+  // This has no default, since a wrap that was forgotten would lose candidates without a sign.
+  wrap_text = fields.get("wrap") else fail mistake("wrap= is needed, even if it's wrap=none")
+
+  epoch = read_instant(epoch_text)
+    else fail mistake("epoch={epoch_text} isn't written like 1970-01-01 or 1970-01-01T12:30:00.5")
+  rate = read_rate(rate_text)
+    else fail mistake("rate={rate_text} isn't a positive whole number or a fraction like 1/86400")
+  wrap = read_wrap(wrap_text)
+  calendar = Calendar(match fields.get("fictitious") {
+    some(list) => list.split(',').map(day => read_fictitious_day(day))
+    none => List<Date>()
+  })
+
+  if not calendar.has(epoch.date) {
+    fail mistake("the epoch's day {epoch.date} never existed, and isn't listed as fictitious")
+  }
+
+  LegacyClock { calendar, epoch, rate, wrap }
+}
+
+// Reads "1980..2030", or a single year.
+pub fn read_years(text: Str) -> Years {
+  (first_text, last_text) = text.cut_text("..")
+  (first, last) = (read_year(first_text), read_year(last_text else first_text))
+  if first.compare(last) > 0 { fail mistake("{first} is after {last}") }
+  Years { first, last }
+}
+
+fn read_year(text: Str) -> Integer {
+  signed(text, rest => digits(rest))
+    else fail mistake("'{text}' isn't a year. Write a range like 1980..2030")
+}
+
+// A count may be negative, as it is when the counter was read as a signed number.
+pub fn read_count(text: Str, clock: LegacyClock) -> Integer {
+  count = signed(text, natural) else fail mistake("'{text}' isn't a whole number")
+  if clock.wrap is some(wrap) and count.abs().compare(wrap) >= 0 {
+    fail mistake("{text} doesn't fit a counter that wraps at {wrap}")
+  }
+
+  count
+}

@@ -1,0 +1,78 @@
+import ./helpers { clock, date, fraction, whole }
+
+const unix = "epoch=1970-01-01 rate=1 wrap=none"
+
+fn clock_mistake(description: Str) -> Text {
+  _ = read_clock(description) catch e { return e.message }
+  "accepted"
+}
+
+test "a description's fields may be in any order" {
+  expect read_clock(" wrap=2^16  fictitious=2100-02-29,1900-02-29 rate=1/86400 epoch=1899-12-31")
+    == clock(date(1899, 12, 31), (1, 86_400), 65_536, [date(1900, 2, 29), date(2100, 2, 29)])
+}
+
+test "an epoch may be ancient, fictitious or partway through a second" {
+  expect read_instant("-4713-11-24T12:00:00")
+    == Instant { date: date(-4713, 11, 24), seconds: fraction(43_200, 1) }
+  expect read_instant("2000-01-01T11:58:55.816")?.seconds == fraction(43_135_816, 1000)
+  expect clock_mistake("epoch=1900-01-00 rate=1 wrap=none fictitious=1900-01-00") == "accepted"
+}
+
+test "malformed epochs and rates are refused" {
+  expect read_instant(each("", "70-01-01", "1970-1-1", "1970-13-01", "1970-00-01", "--1970-01-01"))
+    is none
+  bad_time = each("", "12:00", "24:00:00", "00:60:00", "23:59:60", "00:00:00.", "00:00:00Z")
+  expect read_instant("1970-01-01T{bad_time}") is none
+  expect read_rate(each("", "0", "1/0", "-1", "18.2", "1/2/3", "1/")) is none
+}
+
+test "each mistake in a description is named" {
+  expect clock_mistake("rate=1 wrap=none") == "epoch= is needed"
+  expect clock_mistake("epoch=1970-01-01 wrap=none") == "rate= is needed, in ticks per second"
+  expect clock_mistake("epoch=1970-01-01 rate=1") == "wrap= is needed, even if it's wrap=none"
+  expect clock_mistake("epoch=1970-01-01 rate=1 wrap=0")
+    == "wrap=0 isn't a positive whole number or none"
+  expect clock_mistake("epoch=1900-02-29 rate=1 wrap=none")
+    == "the epoch's day 1900-02-29 never existed, and isn't listed as fictitious"
+  expect clock_mistake("{unix} rate=2") == "rate= is given twice"
+  expect clock_mistake("{unix} zone=UTC") == "'zone' isn't epoch, rate, wrap or fictitious"
+  expect clock_mistake("{unix} signed") == "'signed' isn't written as NAME=VALUE"
+  expect clock_mistake("{unix} fictitious=2000-02-29")
+    == "2000-02-29 is a real day, so it can't be fictitious"
+  expect clock_mistake("{unix} fictitious=1900-02-29,")
+    == "fictitious day '' isn't written like 1900-02-29"
+}
+
+test "years are a range or a single year" {
+  expect read_years("-44..14") == Years { first: whole(-44), last: whole(14) }
+  expect read_years("1999") == Years { first: whole(1999), last: whole(1999) }
+  expect read_years("2000..1999") fails Mistake { message: "2000 is after 1999" }
+  expect read_years(each("", "1999..", "..1999", "1980-2030")) fails Mistake { .. }
+}
+
+test "a count is decimal, hexadecimal, octal or a power" {
+  expect read_count(each("256", "0256", "0x100", "0o400", "2^8"), read_clock(unix)) == whole(256)
+  expect read_count("-0xfF", read_clock(unix)) == whole(-255)
+  expect read_count(
+    each("", "-", "1.5", "1e3", "0x", "--1", "2^-1", "2^10000"),
+    read_clock(unix),
+  ) fails Mistake { .. }
+}
+
+test "a count has to fit its counter" {
+  byte = clock(date(1970, 1, 1), (1, 1), wrap: 256)
+  expect read_count("255", byte) == whole(255) and read_count("-255", byte) == whole(-255)
+  expect read_count(each("256", "-256"), byte) fails Mistake { .. }
+}
+
+test "numbers and dates read back as they're written" (count: Integer, day: Date) {
+  expect read_count("{count}", read_clock(unix)) == count
+  expect read_date("{day}") == day
+}
+
+test "a damaged description is read or refused, without a panic" (position: u8, damage: Text) {
+  good = "epoch=-4713-11-24T12:00:00.5 rate=0x10/3 wrap=2^32 fictitious=1900-02-29,2100-02-29"
+  at = Int(position) % good.size
+  _ = clock_mistake("{good[..at]}{damage}{good[at + 1..]}")
+}
