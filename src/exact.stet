@@ -49,6 +49,32 @@ pub fn Fraction.mul(self, other: Fraction) -> Fraction {
   Fraction { numerator, denominator: @denominator.mul(other.denominator) }
 }
 
+// It's written in its lowest terms.
+pub Fraction is Shown {
+  fn text(self) -> Text {
+    common = @numerator.magnitude.gcd(@denominator.magnitude).to_integer()
+    "{divide(@numerator, common).quotient}/{divide(@denominator, common).quotient}"
+  }
+}
+
+// A number that was rounded down, and what that took off it.
+pub data Rounded { whole: Integer, dropped: Fraction }
+
+// Whether the two parts add up to exactly `numerator / denominator`, with less than 1 dropped.
+pub spec fn Rounded.accounts_for(self, numerator: Int, denominator: Int) -> Bool {
+  @dropped.denominator.value() == denominator
+    and @whole.value() * denominator + @dropped.numerator.value() == numerator
+    and 0 <= @dropped.numerator.value() < denominator
+}
+
+pub fn Fraction.round_down(self) -> Rounded {
+  claim result.accounts_for(@numerator.value(), @denominator.value())
+
+  division = divide(@numerator, @denominator)
+  dropped = Fraction { numerator: division.remainder, denominator: @denominator }
+  Rounded { whole: division.quotient, dropped }
+}
+
 test "division rounds down on both sides of zero" {
   expect divide_by_int(Integer.from_int(7), 3) == (Integer.from_int(2), 1)
   expect divide_by_int(Integer.from_int(-7), 3) == (Integer.from_int(-3), 2)
