@@ -3,7 +3,7 @@ import cli
 import io
 import system
 import ./notation { Mistake }
-import ./report
+import ./report { Report }
 import ./search { Search }
 
 // Lists every date and time that each tick count could mean. With no COUNT, it reads one from each
@@ -18,6 +18,7 @@ import ./search { Search }
 data Options {
   clock: Text,  // the clock that made the counts
   years: Text,  // the plausible years, with both ends included
+  to: Text?,    // another clock, to restate each candidate on
   counts: List<Text>,
 }
 
@@ -53,17 +54,18 @@ fn each_count(arguments: [Text], handle: fn(Str, Str) fails io.Error) {
 fn run(options: Options) -> u8 {
   clock = notation.read_clock(options.clock) catch e { fail in_option("--clock", e) }
   years = notation.read_years(options.years) catch e { fail in_option("--years", e) }
-  search = Search(clock, years)
+  target = options.to.map(text => notation.read_clock(text)) catch e { fail in_option("--to", e) }
+  report = Report { search: Search(clock, years), target }
   var exit_code: u8 = 0
   io.with_stdout(write => {
-    write(report.header)
+    write(report.header())
     each_count(options.counts, (place, text) => {
       count = notation.read_count(text, clock) catch e {
         exit_code = complain(refused_count_code, "{place}{e.message}")
         return
       }
 
-      report.write_count(search, text, count, write)
+      report.write_count(text, count, write)
     })
   })
 

@@ -2,6 +2,7 @@
 import server/scenarios { CommandResult, run_command, start_command }
 
 const gps_weeks = "--clock 'epoch=1980-01-06 rate=1/604800 wrap=1024'"
+const header = "count\twraps\ttime\tnotes\n"
 
 fn with_tool(scene: fn()) { scenarios.run(main, autostart: false, scene) }
 
@@ -22,7 +23,20 @@ test "counts come from the arguments, or else from standard input" with scenario
     command = "{gps_weeks} --years 1979..1999"
     expect run_command("{command} 0x10 -1") == CommandResult { stdout }
     expect run_command(command, input: " 0x10\r\n\n-1") == CommandResult { stdout }
-    expect run_command(command, input: "") == CommandResult { stdout: report.header }
+    expect run_command(command, input: "") == CommandResult { stdout: header }
+  })
+}
+
+test "every candidate is restated on the other clock" with scenarios {
+  stdout = """
+    count\twraps\ttime\tto_count\tto_wraps\tnotes
+    0\t0\t1980-01-06T00:00:00\t315964800\t0\t-
+    0\t1\t1999-08-22T00:00:00\t935280000\t0\t-
+
+    """
+  with_tool(() => {
+    expect run_command("{gps_weeks} --years 1980..1999 --to 'epoch=1970-01-01 rate=1 wrap=none' 0")
+      == CommandResult { stdout }
   })
 }
 
@@ -32,7 +46,7 @@ test "a count that's refused doesn't stop the others" with scenarios {
     epochs: line 3: 1024 doesn't fit a counter that wraps at 1024
 
     """
-  stdout = "{report.header}0\t0\t1980-01-06T00:00:00\t-\n"
+  stdout = "{header}0\t0\t1980-01-06T00:00:00\t-\n"
   with_tool(() => {
     expect run_command("{gps_weeks} --years 1980", input: "x\n\n1024\n0\n")
       == CommandResult { exit_code: 1, stdout, stderr }
@@ -43,6 +57,8 @@ test "a mistake in an option stops the command before it prints" with scenarios 
   with_tool(() => {
     expect run_command("--clock rate=1 --years 1980 0") == refusal("--clock: epoch= is needed")
     expect run_command("{gps_weeks} --years 1990..1980 0") == refusal("--years: 1990 is after 1980")
+    expect run_command("{gps_weeks} --years 1980 --to rate=1 0")
+      == refusal("--to: epoch= is needed")
     expect run_command("{gps_weeks} 0").exit_code == 2
     expect run_command("{gps_weeks} --years 1980 --years 1999 0").exit_code == 2
   })

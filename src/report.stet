@@ -1,12 +1,18 @@
 // Writes candidates as lines of tab-separated columns.
 import big { Integer }
-import ./clocks { Instant }
+import ./clocks { Instant, LegacyClock }
 import ./exact { Fraction, Rounded }
+import ./restate
 import ./search { Candidate, Search }
 
 const nanoseconds_per_second = 1_000_000_000
 
-pub const header = "count\twraps\ttime\tnotes\n"
+// `target` is the clock to restate the candidates on, if there is one.
+pub data Report { search: Search, target: LegacyClock? }
+
+pub fn Report.header(self) -> Text {
+  "count\twraps\ttime{if @target is none { "" } else { "\tto_count\tto_wraps" }}\tnotes\n"
+}
 
 // Rounding down keeps a time on its own day, and so in its year and on its side of a fictitious
 // day.
@@ -28,30 +34,48 @@ fn time_of_day(since_midnight: Integer) -> Text {
   text.trim_suffix(".")
 }
 
-fn line(columns: [Text], notes: [Text]) -> Text {
-  "{columns.join("\t")}\t{if notes.is_empty() { "-" } else { notes.join("; ") }}\n"
+// The notes come last. A column that has nothing to say holds a dash.
+type Line { columns: List<Text>, notes: List<Text> = [] }
+
+fn Line.text(self) -> Text {
+  "{@columns.join("\t")}\t{if @notes.is_empty() { "-" } else { @notes.join("; ") }}\n"
 }
 
-fn candidate_line(label: Str, candidate: Candidate) -> Text {
+fn Line.add_candidate(edit self, candidate: Candidate) {
   instant = candidate.instant
   time = nanoseconds_since_midnight(instant)
-  var notes = List<Text>()
-  if not instant.date.is_real() { notes.push("fictitious day") }
-  if candidate.ticks.negative { notes.push("before the epoch") }
-  if not time.dropped.numerator.is_zero() { notes.push("time rounded down by {time.dropped} ns") }
-  line([label, "{candidate.wraps}", "{instant.date}T{time_of_day(time.whole)}"], notes)
+  @columns += ["{candidate.wraps}", "{instant.date}T{time_of_day(time.whole)}"]
+  if not instant.date.is_real() { @notes.push("fictitious day") }
+  if candidate.ticks.negative { @notes.push("before the epoch") }
+  if not time.dropped.numerator.is_zero() { @notes.push("time rounded down by {time.dropped} ns") }
+}
+
+fn Line.add_reading(edit self, target: LegacyClock, instant: Instant) {
+  reading = restate.reading_at(target, instant) else {
+    @columns += ["-", "-"]
+    @notes.push("the other clock has no such day")
+    return
+  }
+
+  @columns += ["{reading.count}", "{reading.wraps}"]
+  dropped = reading.ticks.dropped
+  if not dropped.numerator.is_zero() { @notes.push("to_count rounded down by {dropped} tick") }
 }
 
 // Writes a line for each candidate, or one to say that there's none. `label` is the count as the
 // user wrote it.
-pub fn write_count<E>(search: Search, label: Str, count: Integer, write: fn([u8]) fails E) {
+pub fn Report.write_count<E>(self, label: Str, count: Integer, write: fn([u8]) fails E) {
   var has_candidate = false
-  for candidate in search.candidates(count) {
-    write(candidate_line(label, candidate))
+  for candidate in @search.candidates(count) {
+    var line = Line { columns: [label] }
+    line.add_candidate(candidate)
+    if @target is some(target) { line.add_reading(target, candidate.instant) }
+    write(line.text())
     has_candidate = true
   }
 
-  if not has_candidate {
-    write(line([label, "-", "-"], ["no candidate in these years"]))
-  }
+  if has_candidate { return }
+  var line = Line { columns: [label, "-", "-"], notes: ["no candidate in these years"] }
+  if @target is not none { line.columns += ["-", "-"] }
+  write(line.text())
 }

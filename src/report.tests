@@ -1,9 +1,10 @@
 import ./notation
 
-fn lines(clock: Str, years: Str, count: Str) -> Text {
+fn lines(clock: Str, years: Str, count: Str, to: Str? = none) -> Text {
   search = Search(notation.read_clock(clock), notation.read_years(years))
+  report = Report { search, target: to.map(text => notation.read_clock(text)) }
   var output = List<u8>()
-  write_count(search, count, notation.read_count(count, search.clock), text => output.extend(text))
+  report.write_count(count, notation.read_count(count, search.clock), text => output.extend(text))
   output.utf8_lossy()
 }
 
@@ -30,4 +31,38 @@ test "rounding is disclosed, and never carries a time into the next year" {
 test "a count with no candidate still has a line" {
   expect lines("epoch=1970-01-01 rate=1 wrap=2^32", "2000", "5")
     == "5\t-\t-\tno candidate in these years\n"
+}
+
+const spreadsheet = "epoch=1899-12-31 rate=1/86400 wrap=none fictitious=1900-02-29"
+const unix = "epoch=1970-01-01 rate=1 wrap=2^32"
+
+test "a restated count wraps as the other clock does" {
+  ntp = "epoch=1900-01-01 rate=1 wrap=2^32"
+  expect lines(unix, "2036", "2085978497", to: ntp)
+    == "2085978497\t0\t2036-02-07T06:28:17\t1\t1\t-\n"
+  expect lines(ntp, "1969", "2208988799", to: unix)
+    == "2208988799\t0\t1969-12-31T23:59:59\t4294967295\t-1\t-\n"
+}
+
+test "a restated count includes the other clock's fictitious days, and discloses its rounding" {
+  expect lines(unix, "2000", "946749600", to: spreadsheet)
+    == "946749600\t0\t2000-01-01T18:00:00\t36526\t0\tto_count rounded down by 3/4 tick\n"
+}
+
+test "a count is restated from the exact time, and not from the one that's shown" {
+  thirds = "epoch=1970-01-01 rate=3 wrap=none"
+  expect lines(thirds, "1970", "1", to: "epoch=1970-01-01 rate=60 wrap=none")
+    == "1\t0\t1970-01-01T00:00:00.333333333\t20\t0\ttime rounded down by 1/3 ns\n"
+}
+
+test "a fictitious day has a count only on a clock that shares it" {
+  expect lines(spreadsheet, "1900", "60", to: unix)
+    == "60\t0\t1900-02-29T00:00:00\t-\t-\tfictitious day; the other clock has no such day\n"
+  hours = "epoch=1900-02-28 rate=1/3600 wrap=none fictitious=1900-02-29"
+  expect lines(spreadsheet, "1900", "60", to: hours)
+    == "60\t0\t1900-02-29T00:00:00\t24\t0\tfictitious day\n"
+}
+
+test "a count with no candidate fills the other clock's columns too" {
+  expect lines(unix, "2000", "5", to: unix) == "5\t-\t-\t-\t-\tno candidate in these years\n"
 }
