@@ -25,12 +25,14 @@ fn natural(text: Str) -> Integer? {
   if text.strip_prefix("0x") is some(rest) { return digits(rest, 16) }
   if text.strip_prefix("0o") is some(rest) { return digits(rest, 8) }
   (base, some(power)) = text.cut('^') else return digits(text)
-  exponent = try power.parse_digits(10)
-  if exponent > max_exponent { return none }
-  (try digits(base)).pow(Int(exponent))
+  if (try digits(power)).to_int() is some(exponent) and exponent <= max_exponent {
+    return (try digits(base)).pow(exponent)
+  }
+
+  fail mistake("{text} has an exponent above {max_exponent}, so write the number in full")
 }
 
-fn signed(text: Str, unsigned: fn(Str) -> Integer?) -> Integer? {
+fn signed<E>(text: Str, unsigned: fn(Str) -> Integer? fails E) -> Integer? {
   if text.strip_prefix("-") is some(rest) { unsigned(rest)?.neg() } else { unsigned(text) }
 }
 

@@ -60,6 +60,13 @@ test "a count is decimal, hexadecimal, octal or a power" {
   ) fails Mistake { .. }
 }
 
+test "a power that's too large to work out is refused for that reason" {
+  expect read_count("1^9999", read_clock(unix)) == whole(1)
+  power = each("2^10000", "2^99999999999999999999")
+  expect clock_mistake("epoch=1970-01-01 rate=1 wrap={power}")
+    == "{power} has an exponent above 9999, so write the number in full"
+}
+
 test "a count has to fit its counter" {
   byte = clock(date(1970, 1, 1), (1, 1), wrap: 256)
   expect read_count("255", byte) == whole(255) and read_count("-255", byte) == whole(-255)
