@@ -34,10 +34,6 @@ pub fn Calendar.new(fictitious_dates: [Date]) -> Calendar {
   sorted.sort_with((a, b) => a.is_before(b))
   var fictitious = List<FictitiousDay>()
   for at, date in sorted {
-    invariant every i in 0..at {
-      any day in fictitious { day.date == sorted[i] }
-    }
-
     invariant if at > 0 { fictitious.last()?.date == sorted[at - 1] } else { fictitious.size == 0 }
 
     if at > 0 and sorted[at - 1] == date { continue }

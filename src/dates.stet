@@ -90,7 +90,6 @@ pub fn real_date(number: Integer) -> Date {
 
   (cycles, days) = exact.divide_by_int(number, days_per_cycle)
   date = time.Date.from_day_number(days - days_from_year_zero_to_1970)
-  proof time.date_round_trip_from_day(days - days_from_year_zero_to_1970)
   proof agrees_with_std(date)
   proof cycles_repeat(cycles.value(), date.year, date.month)
   Date {

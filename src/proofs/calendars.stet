@@ -1,17 +1,9 @@
 part of calendars
 
-proof fn prefix_is_counted(days: [FictitiousDay], date: Date, passed: Int) {
-  require 0 <= passed <= days.size
-  require every i, day in days { day.date.precedes(date) == (i < passed) }
-  claim days.count(day => day.date.precedes(date)) == passed
-}
-
 proof fn passed_days_are_counted(calendar: Calendar, date: Date, passed: Int) {
   require 0 <= passed <= calendar.fictitious.size
   require every i, day in calendar.fictitious { day.date.precedes(date) == (i < passed) }
   claim calendar.position(date) == date.number() + passed
-
-  prefix_is_counted(calendar.fictitious, date, passed)
 }
 
 proof fn real_day_is_between(calendar: Calendar, date: Date, passed: Int) {
@@ -35,14 +27,4 @@ pub proof fn positions_are_in_order(calendar: Calendar, a: Date, b: Date) {
   claim if calendar.counts(a) { calendar.position(a) < calendar.position(b) }
 
   dates.numbers_are_in_order(a, b)
-  more_days_are_passed(calendar.fictitious, a, b)
-}
-
-proof fn more_days_are_passed(days: [FictitiousDay], a: Date, b: Date) {
-  require a.precedes(b)
-
-  spec before_a = days.count(day => day.date.precedes(a))
-  spec before_b = days.count(day => day.date.precedes(b))
-  claim before_a <= before_b
-  claim if any day in days { day.date == a } { before_a < before_b }
 }

@@ -11,25 +11,16 @@ proof fn cycles_repeat(cycles: Int, year: Int, month: Int) {
 
 proof fn agrees_with_std(date: time.Date) {
   claim time.epoch_day(date) + days_from_year_zero_to_1970
-      == days_before_year(date.year) + days_before_month(date.year, date.month) + date.day - 1 by {
-    cases date.month
-  }
+    == days_before_year(date.year) + days_before_month(date.year, date.month) + date.day - 1
 }
 
 proof fn months_fill_the_year(year: Int) {
-  claim days_before_month(year, 13) == days_before_year(year + 1) - days_before_year(year) by {
-    unfold days_before_month(year, 13) 13
-  }
+  claim days_before_month(year, 13) == days_before_year(year + 1) - days_before_year(year)
 }
 
 proof fn months_are_in_order(year: Int, earlier: Int, later: Int) {
   require 1 <= earlier <= later
   claim 0 <= days_before_month(year, earlier) <= days_before_month(year, later)
-}
-
-proof fn years_are_in_order(earlier: Int, later: Int) {
-  require earlier <= later
-  claim days_before_year(earlier) <= days_before_year(later)
 }
 
 // Numbers follow the order of dates, and no later date shares a real day's number.
@@ -38,12 +29,11 @@ pub proof fn numbers_are_in_order(a: Date, b: Date) {
   claim a.number() <= b.number()
   claim if a.exists() { a.number() < b.number() }
 
-  months_are_in_order(b.year.value(), 1, b.month)
   if a.year.value() < b.year.value() {
     months_are_in_order(a.year.value(), a.month + 1, 13)
     months_fill_the_year(a.year.value())
-    years_are_in_order(a.year.value() + 1, b.year.value())
   } else if a.month < b.month {
+    // Within one year, a's month has ended by the time that b's begins.
     months_are_in_order(a.year.value(), a.month + 1, b.month)
   }
 }

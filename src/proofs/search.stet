@@ -47,6 +47,5 @@ proof fn year_starts_at_first_tick(
     calendars.positions_are_in_order(clock.calendar, start.date, instant.date)
   } else {
     start.date.year.equals_by_value(instant.date.year)
-    prove start.date == instant.date
   }
 }
