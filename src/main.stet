@@ -23,7 +23,7 @@ data Options {
 }
 
 Options is cli.Cli {
-  clock as "--clock CLOCK", years as "--years FIRST..LAST", counts as "COUNT"
+  clock as "--clock CLOCK", years as "--years FIRST..LAST", to as "--to CLOCK", counts as "COUNT"
 }
 
 const refused_count_code: u8 = 1
