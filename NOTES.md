@@ -15,3 +15,20 @@
 5. A count that lands on a day that never existed is flagged, and no other count is.
 6. Counts on either side of such a day come out on the right real date.
 7. A restated count is what the other clock's counter showed at that moment.
+
+## Other rules
+- A count is refused if it, or its negative, is at least the wrap value. The counter couldn't have
+  held it, so the count or the description is probably wrong.
+- A count with a decimal point is refused. For parts of a tick, describe a faster clock.
+- A restated count on a clock that wraps is never negative. Before that clock's epoch, its number
+  of wraps is negative instead.
+- A count is restated from the exact time, and not from the rounded one that's shown.
+- A fictitious day is any two-digit day that its month lacks, such as 1900-01-00 or 2015-11-31. It
+  lasts 24 hours, comes where its number puts it, and belongs to the year that's written on it.
+- A real day can't be listed as fictitious. A day that's listed twice is counted once.
+- An epoch may be on a fictitious day, if that day is listed.
+- A date's year has at least four digits. In `--years`, 70 means the year 70, and a single year is
+  a range of one.
+- A power's exponent is at most 9999. A larger number has to be written in full.
+- An option or a clock's field can't be given twice.
+- On standard input, blank lines and spaces around a count are ignored.
