@@ -1,100 +1,208 @@
 #!/usr/bin/env python3
-"""Compares the built program's whole output with a slow model, on random pairs of clocks."""
+"""Compares all that the built program prints, and its exit code, with a slow model."""
 import calendar
+import collections
 import os
 import random
 import subprocess
 from fractions import Fraction
 
 DAY = 86400
-YEARS = range(1898, 1903)
-REAL_DAYS = [
-    f"{year}-{month:02}-{day:02}"
-    for year in YEARS
-    for month in range(1, 13)
-    for day in range(1, calendar.monthrange(year, month)[1] + 1)
-]
-INVENTED_DAYS = ["1899-12-32", "1900-01-00", "1900-02-29", "1900-02-30", "1900-03-00", "1901-11-31"]
+RUNS = 600
+MALFORMED_COUNTS = ["60.5", "1e3", "+1", "0x", "0o8", "1,000", "2^-1", "0x2^3", "1 2", "ten"]
 rng = random.Random(1900)
+seen = collections.Counter()
 
 
-def time_text(nanoseconds):
-    seconds, part = divmod(nanoseconds, 10**9)
-    text = f"{seconds // 3600:02}:{seconds // 60 % 60:02}:{seconds % 60:02}.{part:09}"
+def is_real(day):
+    year, month, number = day
+    return 1 <= number <= calendar.mdays[month] + (month == 2 and calendar.isleap(year))
+
+
+def day_text(day):
+    year, month, number = day
+    return f"{'-' * (year < 0)}{abs(year):04}-{month:02}-{number:02}"
+
+
+def time_text(units, places):
+    seconds, part = divmod(units, 10**places)
+    text = f"{seconds // 3600:02}:{seconds // 60 % 60:02}:{seconds % 60:02}.{part:0{places}}"
     return text.rstrip("0").rstrip(".")
 
 
+def number_text(number):
+    """Spells a number in one of the ways that the program reads."""
+    size = abs(number)
+    ways = [f"{size}", f"{size}", f"00{size}", f"0x{size:x}", f"0x{size:X}", f"0o{size:o}"]
+    ways.append(f"2^{size.bit_length() - 1}" if size.bit_count() == 1 else f"{size}^1")
+    return "-" * (number < 0) + rng.choice(ways)
+
+
+def any_year():
+    reach = rng.choice([3000, 10**30])
+    return rng.choice([0, -4713, 2000, 9999] + [rng.randint(-reach, reach)] * 2)
+
+
+def invented_days(year):
+    days = [(year - 1, 12, 32), (year, 1, 0), (year, 2, 29), (year, 2, 30), (year, 3, 0)]
+    return [day for day in days + [(year + 1, 11, 31), (year + 1, 11, 99)] if not is_real(day)]
+
+
 class Clock:
-    def __init__(self):
-        fictitious = rng.sample(INVENTED_DAYS, rng.randint(0, len(INVENTED_DAYS)))
-        self.days = sorted(REAL_DAYS + fictitious)
-        epoch_day = rng.choice([rng.choice(self.days)] + fictitious)
-        nanoseconds = rng.choice([0, rng.randrange(DAY * 10**9)])
-        self.epoch = self.days.index(epoch_day) * DAY + Fraction(nanoseconds, 10**9)
+    """A random clock, whose fictitious days are near the middle year or its epoch."""
+
+    def __init__(self, middle):
+        epoch_year = rng.choice([middle + rng.randint(-2, 2)] * 2 + [any_year()])
+        choices = invented_days(middle) + invented_days(epoch_year)
+        listed = rng.sample(choices, rng.choice([0, rng.randint(1, len(choices))]))
+        self.fictitious = set(listed)
+        self.days_by_year = {}
+
+        self.epoch_day = rng.choice([rng.choice(self.days(epoch_year))] * 3 + listed[:3])
+        places = rng.choice([1, 9, 9, 10, 30])
+        units = rng.choice([0, DAY * 10**places - 1] + [rng.randrange(DAY * 10**places)] * 2)
+        self.epoch = self.position(self.epoch_day) * DAY + Fraction(units, 10**places)
+        self.is_epoch_finer_than_a_nanosecond = self.epoch * 10**9 % 1 != 0
+
         ticks = rng.choice([1, 60, 1193182, 2**32, rng.randrange(1, 10**40)])
         seconds = rng.choice([1, 7, 65536, DAY, 7 * DAY])
         self.rate = Fraction(ticks, seconds)
-        ticks_per_wrap = int(self.rate * DAY * rng.choice([1, 3, 50, 700])) + rng.randint(0, 1)
-        self.wrap = rng.choice([None] + [max(1, ticks_per_wrap)] * 4)
-        self.description = (
-            f"epoch={epoch_day}T{time_text(nanoseconds)} rate={ticks}/{seconds}"
-            f" wrap={self.wrap or 'none'}"
-            + (f" fictitious={','.join(fictitious)}" if fictitious else "")
-        )
+        days_per_wrap = rng.choice([1, 3] + [50, 700] * 6)  # The short ones make long lists.
+        ticks_per_wrap = max(1, int(self.rate * DAY * days_per_wrap) + rng.randint(0, 1))
+        self.wrap = rng.choice([None, 2 ** ticks_per_wrap.bit_length()] + [ticks_per_wrap] * 3)
+
+        time = f"T{time_text(units, places)}" if units else rng.choice(["", "T00:00:00.000"])
+        fields = [
+            f"epoch={day_text(self.epoch_day)}{time}",
+            f"rate={number_text(ticks)}/{number_text(seconds)}".removesuffix("/1"),
+            f"wrap={number_text(self.wrap) if self.wrap else 'none'}",
+        ]
+        if listed:
+            fields.append(f"fictitious={','.join(map(day_text, listed))}")
+        self.description = " ".join(rng.sample(fields, len(fields)))
+
+    def days(self, year):
+        """Lists every day of the year that the clock counts."""
+        if year not in self.days_by_year:
+            days = [(year, month, number) for month in range(1, 13) for number in range(1, 32)]
+            invented = [day for day in self.fictitious if day[0] == year]
+            self.days_by_year[year] = sorted([*filter(is_real, days), *invented])
+        return self.days_by_year[year]
+
+    def position(self, day):
+        year = day[0]
+        invented = sum(other[0] < year for other in self.fictitious)
+        return 365 * year + calendar.leapdays(0, year) + invented + self.days(year).index(day)
 
     def ticks_at(self, day, seconds):
-        return (self.days.index(day) * DAY + seconds - self.epoch) * self.rate
+        return (self.position(day) * DAY + seconds - self.epoch) * self.rate
 
-    def count_near_a_boundary(self):
-        edges = [day for day in self.days if day in INVENTED_DAYS or day[5:] in ("01-01", "03-01")]
-        ticks = self.ticks_at(rng.choice(edges), 0) // 1 + rng.randint(-1, 1)
-        return ticks % self.wrap if self.wrap else ticks
+    def count_in(self, years):
+        """Draws a count, most often within a tick of where a year or a fictitious day begins."""
+        days = [day for year in years for day in self.days(year)]
+        edges = [day for day in days if day in self.fictitious or day[1:] in ((1, 1), (3, 1))]
+        anywhere = (rng.choice(days), rng.randrange(DAY))
+        day, seconds = rng.choice([(rng.choice(edges), 0)] * 4 + [anywhere])
+        ticks = self.ticks_at(day, seconds) // 1 + rng.randint(-1, 1)
+        if not self.wrap:
+            return ticks
+        limit = rng.choice([-1, 1]) * (self.wrap + rng.randint(-1, 1))
+        return rng.choice([ticks % self.wrap] * 4 + [ticks % -self.wrap] * 2 + [limit])
 
-    def moments(self, count):
-        """Tries every number of wraps that comes anywhere near the days that the model knows."""
-        reach = len(self.days) * DAY * self.rate // self.wrap + 2 if self.wrap else 0
-        for wraps in range(-reach, reach + 1):
+    def moments(self, count, years):
+        """Tries every number of wraps that comes anywhere near the years."""
+        days = [day for year in years for day in self.days(year)]
+        start = self.ticks_at(days[0], 0)
+        end = self.ticks_at(days[-1], DAY)
+        for wraps in range(start // self.wrap - 3, end // self.wrap + 3) if self.wrap else [0]:
             ticks = count + wraps * (self.wrap or 0)
-            index, seconds = divmod(self.epoch + ticks / self.rate, DAY)
-            if 0 <= index < len(self.days):
-                yield wraps, ticks, self.days[index], seconds
+            index, seconds = divmod((ticks - start) / self.rate, DAY)
+            if 0 <= index < len(days):
+                yield wraps, ticks, days[index], seconds
 
 
 def expected_lines(source, target, years, count):
-    for wraps, ticks, day, seconds in source.moments(count):
-        if int(day[:4]) not in years:
-            continue
+    for wraps, ticks, day, seconds in source.moments(count, years):
         nanoseconds, dropped = divmod(seconds * 10**9, 1)
+        columns = [wraps, f"{day_text(day)}T{time_text(nanoseconds, 9)}"]
         notes = []
-        if day in INVENTED_DAYS:
+        if not is_real(day):
             notes.append("fictitious day")
         if ticks < 0:
             notes.append("before the epoch")
         if dropped:
             notes.append(f"time rounded down by {dropped} ns")
-        if day in target.days:
+        if target and day in target.days(day[0]):
             whole, dropped = divmod(target.ticks_at(day, seconds), 1)
             to_wraps, to_count = divmod(whole, target.wrap) if target.wrap else (0, whole)
+            columns += [to_count, to_wraps]
             if dropped:
                 notes.append(f"to_count rounded down by {dropped} tick")
-        else:
-            to_wraps = to_count = "-"
+        elif target:
+            columns += ["-", "-"]
             notes.append("the other clock has no such day")
-        time = f"{day}T{time_text(nanoseconds)}"
-        yield f"{count}\t{wraps}\t{time}\t{to_count}\t{to_wraps}\t{'; '.join(notes) or '-'}"
+
+        seen.update({
+            "a negative count on a clock that wraps": count < 0 and bool(source.wrap),
+            "a year below 1": day[0] < 1,
+            "a year above 9999": day[0] > 9999,
+            "an epoch that's far away": abs(day[0] - source.epoch_day[0]) > 10**20,
+            "an epoch finer than a nanosecond": source.is_epoch_finer_than_a_nanosecond,
+            "a fictitious epoch": not is_real(source.epoch_day),
+            "a fictitious day that both clocks count": bool(target) and day in target.fictitious,
+            "a day that the other clock lacks": "the other clock has no such day" in notes,
+            "no other clock": not target,
+            "nothing to note": not notes,
+        })
+        yield "\t".join(map(str, columns + ["; ".join(notes) or "-"]))
 
 
-for _ in range(150):
-    source, target = Clock(), Clock()
-    first, last = sorted(rng.choices(YEARS, k=2))
-    counts = [source.count_near_a_boundary() for _ in range(4)]
-    expected = ["count\twraps\ttime\tto_count\tto_wraps\tnotes"]
-    for count in counts:
-        lines = list(expected_lines(source, target, range(first, last + 1), count))
-        expected += lines or [f"{count}\t-\t-\t-\t-\tno candidate in these years"]
+def compare(command, what, actual, expected):
+    for got, wanted in zip(actual.split("\n") + [None], expected + ["", None]):
+        assert got == wanted, f"{command}\n{what}:\n   got {got}\nwanted {wanted}"
 
-    command = [os.environ["PROGRAM"], "--clock", source.description, "--to", target.description]
-    command += ["--years", f"{first}..{last}", *map(str, counts)]
-    actual = subprocess.run(command, check=True, capture_output=True, text=True).stdout.splitlines()
-    for got, wanted in zip(actual + [None], expected + [None]):
-        assert got == wanted, f"{command}\n   got {got}\nwanted {wanted}"
+
+def check_one_run():
+    middle = rng.choice([1900, any_year(), any_year()])
+    nearby = range(middle - 2, middle + 3)
+    first, last = sorted(rng.choices(nearby, k=2))
+    source, target = Clock(middle), rng.choice([None, Clock(middle), Clock(middle)])
+    is_piped = rng.random() < 0.5
+    texts, errors = [], []
+    lines = ["count\twraps\ttime\t" + "to_count\tto_wraps\t" * bool(target) + "notes"]
+    for _ in range(5):
+        if is_piped and rng.random() < 0.2:
+            texts.append(rng.choice(["", " \t"]))
+        place = "epochs: " + f"line {len(texts) + 1}: " * is_piped
+        count = source.count_in(nearby) if rng.random() < 0.95 else None
+        text = rng.choice(MALFORMED_COUNTS) if count is None else number_text(count)
+        texts.append(rng.choice([text, f" {text}\t", f"{text}\r"]) if is_piped else text)
+        is_too_large = bool(count and source.wrap) and abs(count) >= source.wrap
+        seen.update({"a malformed count": count is None, "a count that's too large": is_too_large})
+        if count is None:
+            errors.append(f"{place}'{text}' isn't a whole number")
+        elif is_too_large:
+            errors.append(f"{place}{text} doesn't fit a counter that wraps at {source.wrap}")
+        else:
+            found = list(expected_lines(source, target, range(first, last + 1), count))
+            empty = "-\t" * (4 if target else 2) + "no candidate in these years"
+            lines += [f"{text}\t{line}" for line in found or [empty]]
+            seen["a count with no candidate"] += not found
+
+    years = f"{first}" if first == last and rng.random() < 0.5 else f"{first}..{last}"
+    command = [os.environ["PROGRAM"], "--clock", source.description, "--years", years]
+    command += ["--to", target.description] if target else []
+    command += [] if is_piped else texts
+    piped = "\n".join(texts) + rng.choice(["", "\n"]) if is_piped else "7\n"
+    run = subprocess.run(command, input=piped.encode(), capture_output=True)
+    compare(command + [piped], "standard error", run.stderr.decode(), errors)
+    compare(command + [piped], "standard output", run.stdout.decode(), lines)
+    assert run.returncode == (1 if errors else 0), f"{command} exited with {run.returncode}"
+
+
+for _ in range(RUNS):
+    check_one_run()
+
+# A change to the draws mustn't quietly stop trying one of these kinds of case.
+for kind, times in seen.items():
+    assert times >= 20, f"{kind} was tried only {times} times"
