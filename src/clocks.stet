@@ -1,4 +1,6 @@
 // An old system's clock, and how its ticks relate to dates and times.
+part proofs/clocks
+
 import big { Integer }
 import ./calendars { Calendar }
 import ./dates { Date }
@@ -14,6 +16,16 @@ fn is_within_a_day(seconds: Fraction) -> Bool {
 
   seconds.numerator.compare(Integer.from_int(0)) >= 0
     and seconds.numerator.compare(seconds.denominator.mul_int(seconds_per_day)) < 0
+}
+
+// Earlier by the date and the time of day that are written, with no clock or count involved.
+pub spec fn Instant.precedes(self, other: Instant) -> Bool {
+  @date.precedes(other.date) or (@date == other.date and @seconds.excess_over(other.seconds) < 0)
+}
+
+// The same date and time of day, even if the two fractions have different denominators.
+pub spec fn Instant.coincides(self, other: Instant) -> Bool {
+  @date == other.date and @seconds.excess_over(other.seconds) == 0
 }
 
 pub fn midnight(take date: Date) -> Instant {
@@ -82,4 +94,20 @@ pub fn LegacyClock.instant_at(self, ticks: Integer) -> Instant {
     date: @calendar.date_at(days.quotient),
     seconds: Fraction { numerator: days.remainder, denominator: total.denominator },
   }
+}
+
+// More ticks always mean a later date and time, and a number of ticks has only one of those.
+pub proof fn ticks_follow_time(
+  clock: LegacyClock,
+  a_ticks: Int,
+  a: Instant,
+  b_ticks: Int,
+  b: Instant,
+) {
+  require clock.reaches(a_ticks, a), clock.reaches(b_ticks, b)
+  claim (a_ticks < b_ticks) == a.precedes(b)
+  claim (a_ticks == b_ticks) == a.coincides(b)
+
+  ticks_follow_seconds(clock, a_ticks, a, b_ticks, b)
+  seconds_follow_time(clock.calendar, a, b)
 }

@@ -31,6 +31,11 @@ pub fn divide_by_int(dividend: Integer, divisor: Int) -> (Integer, Int) {
 // A fraction isn't kept in its lowest terms, so `==` tells 1/2 from 2/4.
 pub data Fraction { numerator: Integer, denominator: Positive }
 
+// The numerator of `self - other`, which has the sign of that difference.
+pub spec fn Fraction.excess_over(self, other: Fraction) -> Int {
+  @numerator.value() * other.denominator.value() - other.numerator.value() * @denominator.value()
+}
+
 pub fn Fraction.whole(take numerator: Integer) -> Fraction {
   Fraction { numerator, denominator: Integer.from_int(1) }
 }

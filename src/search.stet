@@ -22,6 +22,18 @@ pub spec fn could_mean(clock: LegacyClock, count: Integer, candidate: Candidate)
     and clock.shows(count.value(), candidate.wraps.value(), candidate.ticks.value())
 }
 
+// More wraps always mean a later date and time, and a number of wraps has only one of those.
+pub proof fn wraps_follow_time(clock: LegacyClock, count: Integer, a: Candidate, b: Candidate) {
+  require could_mean(clock, count, a), could_mean(clock, count, b)
+  claim (a.wraps.value() < b.wraps.value()) == a.instant.precedes(b.instant)
+  claim (a.wraps.value() == b.wraps.value()) == a.instant.coincides(b.instant)
+
+  clocks.ticks_follow_time(clock, a.ticks.value(), a.instant, b.ticks.value(), b.instant)
+  if clock.wrap is some(wrap) {
+    scaling_keeps_order(a.wraps.value(), b.wraps.value(), wrap.value())
+  }
+}
+
 // The ticks from `first_tick` up to `end_tick` are the ones that fall in the years.
 pub type Search {
   pub readonly clock: LegacyClock,
@@ -127,6 +139,17 @@ pub Candidates is Iterator {
             == (wraps.value() == candidate.wraps.value() or @will_give(wraps))
           and if @will_give(wraps) { wraps.value() > candidate.wraps.value() }
       }
+    }
+
+    // Each one that's left is later by its date and time, and not only by its wraps.
+    claim every later: Candidate {
+      if result is some(candidate)
+          and could_mean(@clock, @count, later)
+          and @will_give(later.wraps) {
+        candidate.instant.precedes(later.instant)
+      }
+    } by {
+      if result is some(candidate) { wraps_follow_time(@clock, @count, candidate, later) }
     }
 
     if @next_wraps.compare(@end_wraps) >= 0 { return none }

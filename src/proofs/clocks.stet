@@ -1,0 +1,65 @@
+part of clocks
+
+// The seconds from `b` until `a`, multiplied by both of their denominators.
+spec fn lead(calendar: Calendar, a: Instant, b: Instant) -> Int {
+  days = calendar.position(a.date) - calendar.position(b.date)
+  days * seconds_per_day * a.seconds.denominator.value() * b.seconds.denominator.value()
+    + a.seconds.excess_over(b.seconds)
+}
+
+proof fn scaled_numbers_share_a_sign(a: Int, a_factor: Int, b: Int, b_factor: Int) {
+  require a_factor > 0, b_factor > 0, a * a_factor == b * b_factor
+  claim (a < 0) == (b < 0), (a == 0) == (b == 0)
+}
+
+proof fn ticks_follow_seconds(
+  clock: LegacyClock,
+  a_ticks: Int,
+  a: Instant,
+  b_ticks: Int,
+  b: Instant,
+) {
+  require clock.reaches(a_ticks, a), clock.reaches(b_ticks, b)
+  claim (a_ticks < b_ticks) == (lead(clock.calendar, a, b) < 0)
+  claim (a_ticks == b_ticks) == (lead(clock.calendar, a, b) == 0)
+
+  spec a_parts = a.seconds.denominator.value()
+  spec b_parts = b.seconds.denominator.value()
+  spec scale = clock.epoch.seconds.denominator.value() * clock.rate.ticks.value()
+  prove clock.tick_parts(a) * b_parts - clock.tick_parts(b) * a_parts
+    == lead(clock.calendar, a, b) * scale
+  prove clock.tick_parts(a) * b_parts - clock.tick_parts(b) * a_parts
+    == (a_ticks - b_ticks) * (clock.parts_per_tick(a) * b_parts)
+  scaled_numbers_share_a_sign(
+    a_ticks - b_ticks,
+    clock.parts_per_tick(a) * b_parts,
+    lead(clock.calendar, a, b),
+    scale,
+  )
+}
+
+proof fn a_day_outweighs_its_seconds(calendar: Calendar, a: Instant, b: Instant) {
+  require calendar.position(a.date) < calendar.position(b.date)
+  claim lead(calendar, a, b) < 0, lead(calendar, b, a) > 0
+
+  spec a_parts = a.seconds.denominator.value()
+  spec b_parts = b.seconds.denominator.value()
+  scaling_keeps_order(a.seconds.numerator.value(), a_parts * seconds_per_day, b_parts)
+  scaling_keeps_order(calendar.position(a.date), calendar.position(b.date), a_parts * b_parts)
+}
+
+proof fn seconds_follow_time(calendar: Calendar, a: Instant, b: Instant) {
+  require calendar.counts(a.date), calendar.counts(b.date)
+  claim (lead(calendar, a, b) < 0) == a.precedes(b)
+  claim (lead(calendar, a, b) == 0) == a.coincides(b)
+
+  if a.date.precedes(b.date) {
+    calendars.positions_are_in_order(calendar, a.date, b.date)
+    a_day_outweighs_its_seconds(calendar, a, b)
+  } else if b.date.precedes(a.date) {
+    calendars.positions_are_in_order(calendar, b.date, a.date)
+    a_day_outweighs_its_seconds(calendar, b, a)
+  } else {
+    a.date.year.equals_by_value(b.date.year)
+  }
+}
