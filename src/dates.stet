@@ -4,6 +4,7 @@ part proofs/dates
 import big { Integer }
 import time
 import ./exact
+import ./spelling
 
 // The Gregorian calendar repeats itself in cycles. So std's dates, which have four-digit years, can
 // do the work within the cycle that starts in the year 0.
@@ -15,10 +16,30 @@ const days_from_year_zero_to_1970 = 719_528
 pub data Date { year: Integer, month: time.Month, day: Day }
 pub type Day = Int where 0 <= it <= 99
 
+pub spec fn Date.is_written_as(self, text: [u8]) -> Bool {
+  spelling.date_value(text) is some((year, month, day))
+    and year == @year.value()
+    and month == @month
+    and day == @day
+}
+
 pub Date is Shown {
   fn text(self) -> Text {
+    claim @is_written_as(result)
+
     sign = if @year.negative { "-" } else { "" }
-    "{sign}{@year.magnitude.decimal().pad_start(4, '0')}-{@month.zero_pad(2)}-{@day.zero_pad(2)}"
+    year = "{sign}{@year.magnitude.decimal().pad_start(4, '0')}"
+    proof {
+      spec digits = decimal(@year.magnitude.value())
+      spelling.padded_number_reads_back(@year.magnitude.value(), 4 - digits.char_count())
+      prove year[sign.size..] == digits.pad_start(4, '0')
+      prove spelling.year_value(year) == some(@year.value())
+      spelling.two_digits_read_back(@month)
+      spelling.two_digits_read_back(@day)
+      spelling.date_reads_back(year, zero_padded(@month, 2), zero_padded(@day, 2))
+    }
+
+    "{year}-{@month.zero_pad(2)}-{@day.zero_pad(2)}"
   }
 }
 

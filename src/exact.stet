@@ -1,5 +1,6 @@
 // Exact arithmetic on numbers of any size.
 import big { Integer }
+import ./spelling
 
 pub type Positive = Integer where not it.negative and not it.is_zero()
 
@@ -54,11 +55,29 @@ pub fn Fraction.mul(self, other: Fraction) -> Fraction {
   Fraction { numerator, denominator: @denominator.mul(other.denominator) }
 }
 
+// The library's gcd isn't proved, so this tests that nothing is left over.
+fn divide_by_factor(number: Integer, factor: Positive) -> Integer {
+  claim result.value() * factor.value() == number.value()
+
+  division = divide(number, factor)
+  if not division.remainder.is_zero() { panic("a factor leaves no remainder") }
+  division.quotient
+}
+
+pub spec fn Fraction.is_written_as(self, text: [u8]) -> Bool {
+  spelling.fraction_value(text) is some(value)
+    and value.equals(@numerator.value(), @denominator.value())
+}
+
 // It's written in its lowest terms.
 pub Fraction is Shown {
   fn text(self) -> Text {
+    claim if @numerator.value() >= 0 { @is_written_as(result) }
+
     common = @numerator.magnitude.gcd(@denominator.magnitude).to_integer()
-    "{divide(@numerator, common).quotient}/{divide(@denominator, common).quotient}"
+    (above, below) = (divide_by_factor(@numerator, common), divide_by_factor(@denominator, common))
+    proof if @numerator.value() >= 0 { spelling.fraction_reads_back(above.value(), below.value()) }
+    "{above}/{below}"
   }
 }
 
@@ -83,4 +102,11 @@ pub fn Fraction.round_down(self) -> Rounded {
 test "division rounds down on both sides of zero" {
   expect divide_by_int(Integer.from_int(7), 3) == (Integer.from_int(2), 1)
   expect divide_by_int(Integer.from_int(-7), 3) == (Integer.from_int(-3), 2)
+}
+
+test "a fraction is written in its lowest terms" {
+  (above, below) = (each(0..=12), each(1..=12))
+  scale = Integer.from_int(10).pow(each(0, 40))
+  fraction = Fraction { numerator: scale.mul_int(above), denominator: scale.mul_int(below) }
+  expect "{fraction}" == "{above / above.gcd(below)}/{below / above.gcd(below)}"
 }

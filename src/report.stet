@@ -4,6 +4,7 @@ import ./clocks { Instant, LegacyClock }
 import ./exact { Fraction, Rounded }
 import ./restate
 import ./search { Candidate, Search }
+import ./spelling
 
 const nanoseconds_per_second = 1_000_000_000
 
@@ -25,13 +26,20 @@ fn nanoseconds_since_midnight(instant: Instant) -> Rounded {
 }
 
 fn time_of_day(since_midnight: Integer) -> Text {
+  proved require 0 <= since_midnight.value() < 24 * 60 * 60 * 1_000_000_000
+  claim spelling.time_value(result) is some(seconds)
+    and seconds.equals(since_midnight.value(), 1_000_000_000)
+
   total = since_midnight.to_int() else panic("a day's nanoseconds fit in an Int")
   (seconds, nanoseconds) = (total / nanoseconds_per_second, total % nanoseconds_per_second)
   (hour, minute, second) = (seconds / 3600, seconds / 60 % 60, seconds % 60)
-  var text =
-    "{hour.zero_pad(2)}:{minute.zero_pad(2)}:{second.zero_pad(2)}.{nanoseconds.zero_pad(9)}"
-  while text.ends_with("0") { _ = text.pop() }
-  text.trim_suffix(".")
+  whole = "{hour.zero_pad(2)}:{minute.zero_pad(2)}:{second.zero_pad(2)}"
+  proof spelling.whole_seconds_read_back(hour, minute, second)
+  if nanoseconds == 0 { return whole }
+  nine_places = nanoseconds.zero_pad(9)
+  places = nine_places.trim_end_chars("0")
+  proof spelling.time_reads_back(whole, seconds, nanoseconds, places.size)
+  "{whole}.{places}"
 }
 
 // The notes come last. A column that has nothing to say holds a dash.

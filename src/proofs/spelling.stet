@@ -1,0 +1,97 @@
+part of spelling
+
+proof fn leading_zeros_add_nothing(zeros: Int, digits: [u8]) {
+  decreases (digits.size, max(zeros, 0))
+  claim value_of_digits(repeated_byte('0', zeros) + digits, 10) == value_of_digits(digits, 10)
+
+  if digits.size > 0 {
+    leading_zeros_add_nothing(zeros, digits[..digits.size - 1])
+  } else if zeros > 0 {
+    leading_zeros_add_nothing(zeros - 1, digits)
+  }
+}
+
+pub proof fn padded_number_reads_back(n: Int, zeros: Int) {
+  require n >= 0
+  claim decimal_value(repeated_byte('0', zeros) + decimal(n)) == some(n)
+
+  leading_zeros_add_nothing(zeros, decimal(n))
+  decimal_back(n)
+}
+
+pub proof fn two_digits_read_back(n: Int) {
+  require 0 <= n <= 99
+  claim zero_padded(n, 2).size == 2, decimal_value(zero_padded(n, 2)) == some(n)
+
+  number_reads_back(n, 2)
+}
+
+pub proof fn date_reads_back(year: [u8], month: [u8], day: [u8]) {
+  require year.size >= (if year.starts_with("-") { 5 } else { 4 }), month.size == 2, day.size == 2
+  claim if year_value(year) is some(y)
+      and decimal_value(month) is some(m)
+      and decimal_value(day) is some(d)
+      and 1 <= m <= 12 {
+    date_value(year + "-" + month + "-" + day) == some((y, m, d))
+  }
+
+  spec text = year + "-" + month + "-" + day
+  prove text[..year.size] == year
+  prove text[year.size + 1..year.size + 3] == month
+  prove text[year.size + 4..] == day
+}
+
+pub proof fn whole_seconds_read_back(hour: Int, minute: Int, second: Int) {
+  require 0 <= hour < 24, 0 <= minute < 60, 0 <= second < 60
+
+  spec text = zero_padded(hour, 2) + ":" + zero_padded(minute, 2) + ":" + zero_padded(second, 2)
+  claim whole_seconds_value(text) == some((hour * 60 + minute) * 60 + second)
+
+  two_digits_read_back(hour)
+  two_digits_read_back(minute)
+  two_digits_read_back(second)
+  prove text[..2] == zero_padded(hour, 2)
+  prove text[3..5] == zero_padded(minute, 2)
+  prove text[6..] == zero_padded(second, 2)
+}
+
+pub proof fn trailing_zeros_only_scale(digits: [u8], kept: Int) {
+  require 0 <= kept <= digits.size, every i in kept..digits.size { digits[i] == '0' }
+  decreases digits.size
+  claim value_of_digits(digits, 10)
+    == value_of_digits(digits[..kept], 10) * Int(10).power(digits.size - kept)
+
+  if kept < digits.size { trailing_zeros_only_scale(digits[..digits.size - 1], kept) }
+}
+
+// Nine decimal places mean the same without their trailing zeros.
+pub proof fn time_reads_back(whole: [u8], seconds: Int, nanoseconds: Int, kept: Int) {
+  spec places = zero_padded(nanoseconds, 9)
+
+  require whole_seconds_value(whole) == some(seconds), 0 < nanoseconds < 1_000_000_000
+  require 0 <= kept <= places.size, every i in kept..places.size { places[i] == '0' }
+
+  claim time_value(whole + "." + places[..kept]) is some(value)
+    and value.equals(seconds * 1_000_000_000 + nanoseconds, 1_000_000_000)
+
+  time.fraction_digits_give_nanos(nanoseconds)
+  number_reads_back(nanoseconds, 9)
+  trailing_zeros_only_scale(places, kept)
+  power_of_sum(10, kept, 9 - kept)
+  prove Int(10).power(9) == 1_000_000_000
+  spec text = whole + "." + places[..kept]
+  prove text[..8] == whole
+  prove text[9..] == places[..kept]
+  prove kept > 0
+  prove decimal_value(places[..kept]) == some(value_of_digits(places[..kept], 10))
+}
+
+pub proof fn fraction_reads_back(numerator: Int, denominator: Int) {
+  require numerator >= 0, denominator > 0
+  claim fraction_value(decimal(numerator) + "/" + decimal(denominator))
+    == some(Ratio { numerator, denominator })
+
+  cut_join(decimal(numerator), '/', decimal(denominator))
+  decimal_back(numerator)
+  decimal_back(denominator)
+}

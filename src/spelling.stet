@@ -1,0 +1,65 @@
+// What written numbers, dates and times mean. Claims about reading and about printing are both
+// stated in these words, which share nothing with the code that does either.
+part proofs/spelling
+
+import time
+
+// A number that may not be whole.
+pub spec data Ratio { numerator: Int, denominator: Int } where denominator > 0
+
+pub spec fn Ratio.equals(self, numerator: Int, denominator: Int) -> Bool {
+  @numerator * denominator == numerator * @denominator
+}
+
+pub spec fn digits_value(text: [u8], radix: Int) -> Int? {
+  if text.size > 0 and every byte in text { digit_of(byte) < radix } {
+    value_of_digits(text, radix)
+  } else {
+    none
+  }
+}
+
+pub spec fn decimal_value(text: [u8]) -> Int? { digits_value(text, 10) }
+
+pub spec fn year_value(text: [u8]) -> Int? {
+  if text.starts_with("-") { -(try decimal_value(text[1..])) } else { decimal_value(text) }
+}
+
+// The year, month and day in YYYY-MM-DD. The year may be longer, or have a minus sign.
+pub spec fn date_value(text: [u8]) -> (Int, Int, Int)? {
+  year_size = text.size - 6
+  if year_size < (if text.starts_with("-") { 5 } else { 4 }) { return none }
+  if text[year_size] != '-' or text[year_size + 3] != '-' { return none }
+  year = try year_value(text[..year_size])
+  month = try decimal_value(text[year_size + 1..year_size + 3])
+  day = try decimal_value(text[year_size + 4..])
+  if 1 <= month <= 12 { (year, month, day) } else { none }
+}
+
+// The seconds since midnight that HH:MM:SS stands for.
+pub spec fn whole_seconds_value(text: [u8]) -> Int? {
+  if text.size != 8 or text[2] != ':' or text[5] != ':' { return none }
+  hour = try decimal_value(text[..2])
+  minute = try decimal_value(text[3..5])
+  second = try decimal_value(text[6..])
+  if hour < 24 and minute < 60 and second < 60 { (hour * 60 + minute) * 60 + second } else { none }
+}
+
+// The same, where a point and any number of decimal places may follow.
+pub spec fn time_value(text: [u8]) -> Ratio? {
+  if text.size <= 8 {
+    return Ratio { numerator: try whole_seconds_value(text), denominator: 1 }
+  }
+
+  if text[8] != '.' { return none }
+  denominator = Int(10).power(text.size - 9)
+  numerator = (try whole_seconds_value(text[..8])) * denominator + (try decimal_value(text[9..]))
+  Ratio { numerator, denominator }
+}
+
+// The number that N/D stands for.
+pub spec fn fraction_value(text: [u8]) -> Ratio? {
+  (above, below) = text.cut('/')
+  denominator = try decimal_value(try below)
+  if denominator > 0 { Ratio { numerator: try decimal_value(above), denominator } } else { none }
+}
