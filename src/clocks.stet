@@ -111,3 +111,11 @@ pub proof fn ticks_follow_time(
   ticks_follow_seconds(clock, a_ticks, a, b_ticks, b)
   seconds_follow_time(clock.calendar, a, b)
 }
+
+// The number of ticks is negative exactly at the dates and times that are before the epoch.
+pub proof fn negative_ticks_precede_epoch(clock: LegacyClock, ticks: Int, instant: Instant) {
+  require clock.reaches(ticks, instant)
+  claim (ticks < 0) == instant.precedes(clock.epoch)
+
+  ticks_follow_time(clock, ticks, instant, 0, clock.epoch)
+}

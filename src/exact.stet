@@ -12,6 +12,11 @@ pub fn divide(dividend: Integer, divisor: Positive) -> big.Division {
   dividend.div_rem_floor(divisor) else panic("a positive divisor isn't zero")
 }
 
+pub proof fn division_is_unique(dividend: Int, divisor: Int, quotient: Int, remainder: Int) {
+  require quotient * divisor + remainder == dividend, 0 <= remainder < divisor
+  claim quotient == dividend.floor_div(divisor), remainder == dividend.floor_mod(divisor)
+}
+
 pub fn divide_rounding_up(dividend: Integer, divisor: Positive) -> Integer {
   claim 0 <= result.value() * divisor.value() - dividend.value() < divisor.value()
 
@@ -89,6 +94,13 @@ pub spec fn Rounded.accounts_for(self, numerator: Int, denominator: Int) -> Bool
   @dropped.denominator.value() == denominator
     and @whole.value() * denominator + @dropped.numerator.value() == numerator
     and 0 <= @dropped.numerator.value() < denominator
+}
+
+// Only one pair of parts accounts for a number.
+pub proof fn rounding_is_unique(rounded: Rounded, numerator: Int, denominator: Int) {
+  require rounded.accounts_for(numerator, denominator)
+  claim rounded.whole.value() == numerator.floor_div(denominator)
+  claim rounded.dropped.numerator.value() == numerator.floor_mod(denominator)
 }
 
 pub fn Fraction.round_down(self) -> Rounded {

@@ -42,32 +42,172 @@ fn time_of_day(since_midnight: Integer) -> Text {
   "{whole}.{places}"
 }
 
-// The notes come last. A column that has nothing to say holds a dash.
-type Line { columns: List<Text>, notes: List<Text> = [] }
-
-fn Line.text(self) -> Text {
-  "{@columns.join("\t")}\t{if @notes.is_empty() { "-" } else { @notes.join("; ") }}\n"
+// Whether the text is the instant's date, a T, and its time of day in whole nanoseconds.
+spec fn is_timestamp(text: [u8], instant: Instant) -> Bool {
+  (date, some(time)) = text.cut('T') else return false
+  (numerator, denominator) = exact_nanoseconds(instant)
+  instant.date.is_written_as(date)
+    and spelling.time_value(time) is some(seconds)
+    and seconds.equals(numerator.floor_div(denominator), 1_000_000_000)
 }
 
-fn Line.add_candidate(edit self, candidate: Candidate) {
-  instant = candidate.instant
-  time = nanoseconds_since_midnight(instant)
-  @columns += ["{candidate.wraps}", "{instant.date}T{time_of_day(time.whole)}"]
-  if not instant.date.is_real() { @notes.push("fictitious day") }
-  if candidate.ticks.negative { @notes.push("before the epoch") }
-  if not time.dropped.numerator.is_zero() { @notes.push("time rounded down by {time.dropped} ns") }
+spec fn exact_nanoseconds(instant: Instant) -> (Int, Int) {
+  (instant.seconds.numerator.value() * 1_000_000_000, instant.seconds.denominator.value())
 }
 
-fn Line.add_reading(edit self, target: LegacyClock, instant: Instant) {
-  reading = restate.reading_at(target, instant) else {
-    @columns += ["-", "-"]
-    @notes.push("the other clock has no such day")
-    return
+// A note on rounding holds the part of a nanosecond, or of a tick, that was dropped.
+type Note =
+  | fictitious_day
+  | before_the_epoch
+  | time_rounded(Fraction)
+  | count_rounded(Fraction)
+  | no_such_day
+  | no_candidate
+
+spec fn has_amount(text: [u8], before: [u8], amount: Fraction, after: [u8]) -> Bool {
+  text.size >= before.size + after.size
+    and text.starts_with(before)
+    and amount.is_written_as(text[before.size..text.size - after.size])
+    and text.ends_with(after)
+}
+
+fn Note.text(self) -> Text {
+  claim match self {
+    :fictitious_day => result == "fictitious day"
+    :before_the_epoch => result == "before the epoch"
+    :time_rounded(dropped) =>
+      dropped.numerator.value() < 0 or has_amount(result, "time rounded down by ", dropped, " ns")
+    :count_rounded(dropped) => dropped.numerator.value() < 0
+      or has_amount(result, "to_count rounded down by ", dropped, " tick")
+    :no_such_day => result == "the other clock has no such day"
+    :no_candidate => result == "no candidate in these years"
   }
 
-  @columns += ["{reading.count}", "{reading.wraps}"]
+  match self {
+    :fictitious_day => "fictitious day"
+    :before_the_epoch => "before the epoch"
+    :time_rounded(dropped) => "time rounded down by {dropped} ns"
+    :count_rounded(dropped) => "to_count rounded down by {dropped} tick"
+    :no_such_day => "the other clock has no such day"
+    :no_candidate => "no candidate in these years"
+  }
+}
+
+// A line, or a part of one. The notes come last. A column that has nothing to say holds a dash.
+type Line { columns: List<Text>, notes: List<Note> = [] }
+
+fn Line.append(edit self, take more: Line) {
+  @columns.append(more.columns)
+  @notes.append(more.notes)
+}
+
+fn Line.text(self) -> Text {
+  spec notes = if @notes.is_empty() { "-" } else { @notes.map(note => note.text()).join("; ") }
+  claim result == @columns.join("\t") + "\t" + notes + "\n"
+
+  last = if @notes.is_empty() { "-" } else { @notes.map(note => note.text()).join("; ") }
+  "{@columns.join("\t")}\t{last}\n"
+}
+
+// Whether the amount is just what rounding `numerator / denominator` down takes off it.
+spec fn is_dropped_from(amount: Fraction, numerator: Int, denominator: Int) -> Bool {
+  amount.denominator.value() == denominator
+    and amount.numerator.value() == numerator.floor_mod(denominator)
+    and amount.numerator.value() > 0
+}
+
+// The columns `wraps` and `time`, and their notes.
+fn time_part(candidate: Candidate) -> Line {
+  spec nanoseconds = exact_nanoseconds(candidate.instant)
+
+  claim result.columns.size == 2
+  claim result.columns[0] == signed_decimal(candidate.wraps.value())
+  claim is_timestamp(result.columns[1], candidate.instant)
+
+  // Each note is there exactly when it's due, and there are no others.
+  claim result.notes.has(:fictitious_day) == not candidate.instant.date.exists()
+  claim result.notes.has(:before_the_epoch) == (candidate.ticks.value() < 0)
+  claim result.notes.count(note => note is :time_rounded(_))
+    == Int(nanoseconds.0.floor_mod(nanoseconds.1) != 0)
+  claim every note in result.notes {
+    note is :fictitious_day | :before_the_epoch
+      or (note is :time_rounded(amount) and is_dropped_from(amount, nanoseconds.0, nanoseconds.1))
+  }
+
+  instant = candidate.instant
+  time = nanoseconds_since_midnight(instant)
+  proof exact.rounding_is_unique(time, nanoseconds.0, nanoseconds.1)
+  (date_text, time_text) = ("{instant.date}", time_of_day(time.whole))
+  proof spelling.date_ends_before_t(date_text, time_text)
+  var notes = List<Note>()
+  if not instant.date.is_real() { notes.push(:fictitious_day) }
+  if candidate.ticks.sign() < 0 { notes.push(:before_the_epoch) }
+  if not time.dropped.numerator.is_zero() { notes.push(:time_rounded(time.dropped)) }
+  Line { columns: ["{candidate.wraps}", "{date_text}T{time_text}"], notes }
+}
+
+// Whether the columns are what the counter shows after this many ticks, and how often it wrapped.
+spec fn is_reading(columns: [Text], clock: LegacyClock, ticks: Int) -> Bool {
+  (count, wraps) = match clock.wrap {
+    some(wrap) => (ticks.floor_mod(wrap.value()), ticks.floor_div(wrap.value()))
+    none => (ticks, 0)
+  }
+
+  columns.size == 2 and columns[0] == signed_decimal(count) and columns[1] == signed_decimal(wraps)
+}
+
+// The columns `to_count` and `to_wraps`, and their notes.
+fn reading_part(target: LegacyClock, instant: Instant) -> Line {
+  spec parts = target.tick_parts(instant)
+  spec parts_per_tick = target.parts_per_tick(instant)
+
+  claim if not target.calendar.counts(instant.date) {
+    result.columns == ["-", "-"] and result.notes == [:no_such_day]
+  }
+
+  claim if target.calendar.counts(instant.date) {
+    is_reading(result.columns, target, parts.floor_div(parts_per_tick))
+      and if parts.floor_mod(parts_per_tick) == 0 {
+        result.notes.is_empty()
+      } else {
+        result.notes is [:count_rounded(amount)] and is_dropped_from(amount, parts, parts_per_tick)
+      }
+  }
+
+  reading = restate.reading_at(target, instant)
+    else return Line { columns: ["-", "-"], notes: [:no_such_day] }
+  proof exact.rounding_is_unique(reading.ticks, parts, parts_per_tick)
+  proof if target.wrap is some(wrap) {
+    exact.division_is_unique(
+      reading.ticks.whole.value(),
+      wrap.value(),
+      reading.wraps.value(),
+      reading.count.value(),
+    )
+  }
+
   dropped = reading.ticks.dropped
-  if not dropped.numerator.is_zero() { @notes.push("to_count rounded down by {dropped} tick") }
+  Line {
+    columns: ["{reading.count}", "{reading.wraps}"],
+    notes: if dropped.numerator.is_zero() { [] } else { [:count_rounded(dropped)] },
+  }
+}
+
+fn Report.candidate_line(self, label: Str, candidate: Candidate) -> Line {
+  spec time = time_part(candidate)
+  claim result.columns.size > 0 and result.columns[0] == label
+  claim if @target is some(target) {
+    reading = reading_part(target, candidate.instant)
+    result.columns[1..] == time.columns + reading.columns
+      and result.notes == time.notes + reading.notes
+  } else {
+    result.columns[1..] == time.columns and result.notes == time.notes
+  }
+
+  var line = Line { columns: [label] }
+  line.append(time_part(candidate))
+  if @target is some(target) { line.append(reading_part(target, candidate.instant)) }
+  line
 }
 
 // Writes a line for each candidate, or one to say that there's none. `label` is the count as the
@@ -75,15 +215,12 @@ fn Line.add_reading(edit self, target: LegacyClock, instant: Instant) {
 pub fn Report.write_count<E>(self, label: Str, count: Integer, write: fn([u8]) fails E) {
   var has_candidate = false
   for candidate in @search.candidates(count) {
-    var line = Line { columns: [label] }
-    line.add_candidate(candidate)
-    if @target is some(target) { line.add_reading(target, candidate.instant) }
-    write(line.text())
+    write(@candidate_line(label, candidate).text())
     has_candidate = true
   }
 
   if has_candidate { return }
-  var line = Line { columns: [label, "-", "-"], notes: ["no candidate in these years"] }
+  var line = Line { columns: [label, "-", "-"], notes: [:no_candidate] }
   if @target is not none { line.columns += ["-", "-"] }
   write(line.text())
 }

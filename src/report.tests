@@ -66,3 +66,11 @@ test "a fictitious day has a count only on a clock that shares it" {
 test "a count with no candidate fills the other clock's columns too" {
   expect lines(unix, "2000", "5", to: unix) == "5\t-\t-\t-\t-\tno candidate in these years\n"
 }
+
+test "a line may have every note at once, in a fixed order" {
+  thirds = "epoch=1900-03-01 rate=3 wrap=none fictitious=1900-02-29"
+  notes = "fictitious day; before the epoch; time rounded down by 2/3 ns"
+  expect lines(thirds, "1900", "-1", to: spreadsheet)
+    == "-1\t0\t1900-02-29T23:59:59.666666666\t60\t0\t{notes}; "
+      + "to_count rounded down by 259199/259200 tick\n"
+}

@@ -95,3 +95,12 @@ pub proof fn fraction_reads_back(numerator: Int, denominator: Int) {
   decimal_back(numerator)
   decimal_back(denominator)
 }
+
+pub proof fn date_ends_before_t(date: [u8], rest: [u8]) {
+  require date_value(date) is not none
+  claim (date + "T" + rest).cut('T').0 == date, (date + "T" + rest).cut('T').1 == some(rest)
+
+  prove every i in 0..date.size { date[i] != 'T' }
+
+  cut_join(date, 'T', rest)
+}
