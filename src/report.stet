@@ -210,17 +210,101 @@ fn Report.candidate_line(self, label: Str, candidate: Candidate) -> Line {
   line
 }
 
+fn Report.line_without_candidate(self, label: Str) -> Line {
+  claim result.columns == [label, "-", "-"] + if @target is none { [] } else { ["-", "-"] }
+  claim result.notes == [:no_candidate]
+
+  var line = Line { columns: [label, "-", "-"], notes: [:no_candidate] }
+  if @target is not none { line.columns += ["-", "-"] }
+  line
+}
+
+// Every line of the list is written by one of these two, so that claims can speak of their calls.
+fn Report.write_candidate<E>(self, label: Str, candidate: Candidate, write: fn([u8]) fails E) {
+  write(@candidate_line(label, candidate).text())
+}
+
+fn Report.write_no_candidate<E>(self, label: Str, write: fn([u8]) fails E) {
+  write(@line_without_candidate(label).text())
+}
+
 // Writes a line for each candidate, or one to say that there's none. `label` is the count as the
 // user wrote it.
 pub fn Report.write_count<E>(self, label: Str, count: Integer, write: fn([u8]) fails E) {
+  // Only a time in the years that the count could mean gets a line.
+  claim before Report.write_candidate(report, text, candidate, _) {
+    report == self and text == label and @search.admits(count, candidate)
+  }
+
+  // Each line has a later date and time than all those before it, so none is listed twice.
+  claim before Report.write_candidate(_, _, candidate, _) {
+    every Report.write_candidate(_, _, earlier, _) returned _ {
+      earlier.instant.precedes(candidate.instant)
+    }
+  }
+
+  // None is missed, unless writing fails.
+  claim if succeeds {
+    every wanted: Candidate {
+      if @search.admits(count, wanted) {
+        any Report.write_candidate(_, _, listed, _) returned _ {
+          listed.instant.coincides(wanted.instant)
+        }
+      }
+    }
+  }
+
+  // The line that says there's none is true, and a count always gets one kind of line.
+  claim before Report.write_no_candidate(report, text, _) {
+    report == self
+      and text == label
+      and every wanted: Candidate { not @search.admits(count, wanted) }
+  }
+
+  claim if succeeds {
+    Report.write_no_candidate.calls.size == Int(not Report.write_candidate called)
+  }
+
+  claim if succeeds {
+    Report.write_candidate never failed and Report.write_no_candidate never failed
+  }
+
   var has_candidate = false
+  spec all = @search.candidates(count)
   for candidate in @search.candidates(count) {
-    write(@candidate_line(label, candidate).text())
+    invariant _rest.clock == @search.clock and _rest.count == count
+    invariant has_candidate == Report.write_candidate called
+    invariant every wraps: Integer {
+      if _rest.will_give(wraps) { all.will_give(wraps) }
+    }
+
+    invariant every wanted: Candidate {
+      if @search.admits(count, wanted) and not _rest.will_give(wanted.wraps) {
+        any Report.write_candidate(_, _, listed, _) returned _ {
+          listed.instant.coincides(wanted.instant)
+        }
+      }
+    }
+
+    invariant every Report.write_candidate(_, _, earlier, _) returned _ {
+      every later: Candidate {
+        if search.could_mean(@search.clock, count, later) and _rest.will_give(later.wraps) {
+          earlier.instant.precedes(later.instant)
+        }
+      }
+    }
+
+    prove every wanted: Candidate {
+      if @search.admits(count, wanted) and wanted.wraps.value() == candidate.wraps.value() {
+        candidate.instant.coincides(wanted.instant)
+      }
+    } by {
+      search.wraps_follow_time(@search.clock, count, candidate, wanted)
+    }
+
+    @write_candidate(label, candidate, write)
     has_candidate = true
   }
 
-  if has_candidate { return }
-  var line = Line { columns: [label, "-", "-"], notes: [:no_candidate] }
-  if @target is not none { line.columns += ["-", "-"] }
-  write(line.text())
+  if not has_candidate { @write_no_candidate(label, write) }
 }

@@ -74,3 +74,18 @@ test "a line may have every note at once, in a fixed order" {
     == "-1\t0\t1900-02-29T23:59:59.666666666\t60\t0\t{notes}; "
       + "to_count rounded down by 259199/259200 tick\n"
 }
+
+data Full {}
+
+test "a line that can't be written ends the list, and the failure is passed on" {
+  clock = notation.read_clock("epoch=1970-01-01 rate=1 wrap=86400")
+  report = Report { search: Search(clock, notation.read_years("1970")), target: none }
+  room = each(0, 1, 364)
+  var tries = 0
+  expect report.write_count("0", Integer.from_int(0), _ => {
+    tries += 1
+    if tries > room { fail Full {} }
+  }) fails Full {}
+
+  expect tries == room + 1
+}

@@ -47,6 +47,11 @@ pub type Search {
     }
   }
 
+// Whether this is one of the count's candidates: a time that it could mean, within the years.
+pub spec fn Search.admits(self, count: Integer, candidate: Candidate) -> Bool {
+  could_mean(@clock, count, candidate) and @years.include(candidate.instant)
+}
+
 pub fn Search.new(clock: LegacyClock, years: Years) -> Search {
   claim result.clock == clock and result.years == years
 
