@@ -7,25 +7,66 @@ import ./clocks { Instant, LegacyClock, Rate }
 import ./dates { Date }
 import ./exact { Fraction, Positive }
 import ./search { Years }
+import ./spelling
 
 pub data Mistake { message: Text }
 
 // Without a limit, a slip of one key could fill the memory. Any number can be written out in full.
 const max_exponent = 9999
 
+// This many hexadecimal digits always fit in an Int.
+const max_digits_in_int = 15
+
 fn mistake(take message: Text) -> Mistake { Mistake { message } }
 
-fn digits(text: Str, radix: Int = 10) -> Integer? {
-  require 2 <= radix <= 36
+// Whether the number was read if the text has a value, and only then, and has that value.
+spec fn is_value(number: Integer?, value: Int?) -> Bool {
+  if number is some(found) { value == some(found.value()) } else { value is none }
+}
 
-  Nat.parse_radix(text, radix, system.no_limit)?.to_integer()
+proof fn powers_agree(base: Int, exponent: Int) {
+  claim big.power(base, exponent) == base.power(exponent)
+}
+
+fn digits(text: Str) -> Integer? {
+  claim is_value(result, spelling.decimal_value(text))
+
+  Nat.parse_decimal(text, system.no_limit)?.to_integer()
+}
+
+// Reads octal or hexadecimal digits. The library's parse_radix has no claims to build on.
+fn binary_digits(text: [u8], bits_per_digit: Int) -> Integer? {
+  require bits_per_digit is 3 | 4
+  decreases text.size
+  claim is_value(result, spelling.digits_value(text, if bits_per_digit == 3 { 8 } else { 16 }))
+
+  radix = if bits_per_digit == 3 { 8 } else { 16 }
+  if text.size <= max_digits_in_int {
+    proof spelling.few_digits_are_small(text, radix)
+    return Integer.from_int(try text.parse_digits(radix))
+  }
+
+  (high, low) = (text[..text.size / 2], text[text.size / 2..])
+  proof {
+    prove text == high + low
+    spelling.digits_join(high, low, radix)
+    powers_agree(2, bits_per_digit * low.size)
+    power_of_power(2, bits_per_digit, low.size)
+  }
+
+  shifted = (try binary_digits(high, bits_per_digit)).shl(bits_per_digit * low.size)
+  shifted.add(try binary_digits(low, bits_per_digit))
 }
 
 fn natural(text: Str) -> Integer? {
-  if text.strip_prefix("0x") is some(rest) { return digits(rest, 16) }
-  if text.strip_prefix("0o") is some(rest) { return digits(rest, 8) }
+  claim if succeeds { is_value(result, spelling.natural_value(text)) }
+  claim if fails { spelling.natural_value(text) is none }
+
+  if text.strip_prefix("0x") is some(rest) { return binary_digits(rest, 4) }
+  if text.strip_prefix("0o") is some(rest) { return binary_digits(rest, 3) }
   (base, some(power)) = text.cut('^') else return digits(text)
   if (try digits(power)).to_int() is some(exponent) and exponent <= max_exponent {
+    proof if spelling.decimal_value(base) is some(value) { powers_agree(value, exponent) }
     return (try digits(base)).pow(exponent)
   }
 
@@ -132,6 +173,11 @@ pub fn read_clock(description: Str) -> LegacyClock {
 
 // Reads "1980..2030", or a single year.
 pub fn read_years(text: Str) -> Years {
+  claim fails == (spelling.years_value(text) is none)
+  claim if succeeds {
+    spelling.years_value(text) == some((result.first.value(), result.last.value()))
+  }
+
   (first_text, last_text) = text.cut_text("..")
   (first, last) = (read_year(first_text), read_year(last_text else first_text))
   if first.compare(last) > 0 { fail mistake("{first} is after {last}") }
@@ -139,12 +185,24 @@ pub fn read_years(text: Str) -> Years {
 }
 
 fn read_year(text: Str) -> Integer {
+  claim fails == (spelling.year_value(text) is none)
+  claim if succeeds { spelling.year_value(text) == some(result.value()) }
+
   signed(text, rest => digits(rest))
     else fail mistake("'{text}' isn't a year. Write a range like 1980..2030")
 }
 
+// Whether the text is a count that the clock's counter could have held.
+pub spec fn is_count(text: [u8], clock: LegacyClock) -> Bool {
+  count = spelling.count_value(text) else return false
+  if clock.wrap is some(wrap) { -wrap.value() < count < wrap.value() } else { true }
+}
+
 // A count may be negative, as it is when the counter was read as a signed number.
 pub fn read_count(text: Str, clock: LegacyClock) -> Integer {
+  claim succeeds == is_count(text, clock)
+  claim if succeeds { spelling.count_value(text) == some(result.value()) }
+
   count = signed(text, natural) else fail mistake("'{text}' isn't a whole number")
   if clock.wrap is some(wrap) and count.abs().compare(wrap) >= 0 {
     fail mistake("{text} doesn't fit a counter that wraps at {wrap}")

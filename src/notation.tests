@@ -78,6 +78,21 @@ test "numbers and dates read back as they're written" (count: Integer, day: Date
   expect read_date("{day}") == day
 }
 
+test "long octal and hexadecimal counts are read as the library writes them" (seed: Nat) {
+  count = seed.to_integer().add_int(1).shl(each(0, 59, 60, 63, 64, 1000)).sub_int(1)
+  expect read_count("0x{count.to_radix(16)}", read_clock(unix)) == count
+  expect read_count("0o{count.to_radix(8)}", read_clock(unix)) == count
+}
+
+test "one wrong digit anywhere in a long count is noticed" {
+  (prefix, wrong) = each(("0x", "g"), ("0o", "8"), ("", "a"))
+  at = each(0..40)
+  expect read_count(
+    "{prefix}{"7".repeat(at)}{wrong}{"7".repeat(39 - at)}",
+    read_clock(unix),
+  ) fails Mistake { .. }
+}
+
 test "a damaged description is read or refused, without a panic" (position: u8, damage: Text) {
   good = "epoch=-4713-11-24T12:00:00.5 rate=0x10/3 wrap=2^32 fictitious=1900-02-29,2100-02-29"
   at = Int(position) % good.size

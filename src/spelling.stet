@@ -21,8 +21,29 @@ pub spec fn digits_value(text: [u8], radix: Int) -> Int? {
 
 pub spec fn decimal_value(text: [u8]) -> Int? { digits_value(text, 10) }
 
+// A number with no sign, as 256, 0x100, 0o400 or 2^8. An exponent is at most 9999.
+pub spec fn natural_value(text: [u8]) -> Int? {
+  if text.starts_with("0x") { return digits_value(text[2..], 16) }
+  if text.starts_with("0o") { return digits_value(text[2..], 8) }
+  (base, some(power)) = text.cut('^') else return decimal_value(text)
+  exponent = try decimal_value(power)
+  if exponent <= 9999 { (try decimal_value(base)).power(exponent) } else { none }
+}
+
+pub spec fn count_value(text: [u8]) -> Int? {
+  if text.starts_with("-") { -(try natural_value(text[1..])) } else { natural_value(text) }
+}
+
 pub spec fn year_value(text: [u8]) -> Int? {
   if text.starts_with("-") { -(try decimal_value(text[1..])) } else { decimal_value(text) }
+}
+
+// The first and last years in FIRST..LAST, or in a single year.
+pub spec fn years_value(text: [u8]) -> (Int, Int)? {
+  dots = text.find('.') else return (try year_value(text), try year_value(text))
+  if text.get(dots + 1) != some('.') { return none }
+  (first, last) = (try year_value(text[..dots]), try year_value(text[dots + 2..]))
+  if first <= last { (first, last) } else { none }
 }
 
 // The year, month and day in YYYY-MM-DD. The year may be longer, or have a minus sign.

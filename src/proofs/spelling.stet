@@ -104,3 +104,34 @@ pub proof fn date_ends_before_t(date: [u8], rest: [u8]) {
 
   cut_join(date, 'T', rest)
 }
+
+pub proof fn digits_join(high: [u8], low: [u8], radix: Int) {
+  decreases low.size
+  claim value_of_digits(high + low, radix)
+    == value_of_digits(high, radix) * radix.power(low.size) + value_of_digits(low, radix)
+
+  if low.size > 0 { digits_join(high, low[..low.size - 1], radix) }
+}
+
+proof fn digits_are_below_a_power(digits: [u8], radix: Int) {
+  require radix >= 1, every byte in digits { digit_of(byte) < radix }
+  decreases digits.size
+  claim value_of_digits(digits, radix) < radix.power(digits.size)
+
+  if digits.size > 0 {
+    rest = digits[..digits.size - 1]
+    digits_are_below_a_power(rest, radix)
+    scaling_keeps_order(value_of_digits(rest, radix), radix.power(rest.size), radix)
+  }
+}
+
+pub proof fn few_digits_are_small(digits: [u8], radix: Int) {
+  require 1 <= radix <= 16, digits.size <= 15
+  claim if digits_value(digits, radix) is some(value) { value < 1 << 60 }
+
+  if digits_value(digits, radix) is not none {
+    digits_are_below_a_power(digits, radix)
+    power_grows_with_base(radix, 16, digits.size)
+    power_grows_with_exponent(16, digits.size, 15)
+  }
+}
