@@ -5,6 +5,7 @@ import time
 import ./calendars { Calendar }
 import ./clocks { Instant, LegacyClock, Rate }
 import ./dates { Date }
+import ./descriptions
 import ./exact { Fraction, Positive }
 import ./search { Years }
 import ./spelling
@@ -77,14 +78,31 @@ fn signed<E>(text: Str, unsigned: fn(Str) -> Integer? fails E) -> Integer? {
   if text.strip_prefix("-") is some(rest) { unsigned(rest)?.neg() } else { unsigned(text) }
 }
 
-fn positive(text: Str) -> Positive? { Positive.of(try natural(text)) }
+fn positive(text: Str) -> Positive? {
+  spec is_positive = spelling.natural_value(text) is some(value) and value > 0
+  claim is_positive == (succeeds and result is not none)
+  claim if succeeds and result is some(number) {
+    spelling.natural_value(text) == some(number.value())
+  }
+
+  Positive.of(try natural(text))
+}
 
 fn two_digits(text: Str) -> Int? {
+  claim result == if text.size == 2 { spelling.decimal_value(text) } else { none }
+  claim if result is some(number) { 0 <= number <= 99 }
+
   if text.size == 2 { Int(try text.parse_digits(10)) } else { none }
 }
 
 // The year needs four digits, so that 70-01-01 isn't taken for a day in the year 70.
 fn read_date(text: Str) -> Date? {
+  claim if result is some(date) {
+    date.is_written_as(text)
+  } else {
+    spelling.date_value(text) is none
+  }
+
   (year_and_month, day) = text.cut_last('-')
   (year, month) = year_and_month.cut_last('-')
   Date {
@@ -96,32 +114,62 @@ fn read_date(text: Str) -> Date? {
 
 // Reads HH:MM:SS, with any number of decimal places, as the seconds since midnight.
 fn read_time(text: Str) -> Fraction? {
+  claim (result is none) == (spelling.time_value(text) is none)
+  claim if result is some(seconds) and spelling.time_value(text) is some(value) {
+    value.equals(seconds.numerator.value(), seconds.denominator.value())
+  }
+
   (whole, places) = text.cut('.')
   [hours, minutes, seconds] = whole.split(':').list() else return none
   (hour, minute, second) = (try two_digits(hours), try two_digits(minutes), try two_digits(seconds))
+  proof spelling.time_has_three_fields(whole, hours, minutes, seconds)
   if hour > 23 or minute > 59 or second > 59 { return none }
   total = Fraction.whole(Integer.from_int(hour * 3600 + minute * 60 + second))
   decimals = places else return total
   denominator = Integer.from_int(10).pow(decimals.size)
+  proof {
+    powers_agree(10, decimals.size)
+    prove text[..8] == whole and text[9..] == decimals
+  }
+
   total.add(Fraction { numerator: try digits(decimals), denominator })
 }
 
 fn read_instant(text: Str) -> Instant? {
+  claim (result is not none) == descriptions.is_instant(text)
+  claim if result is some(instant) { descriptions.names_instant(text, instant) }
+
   (day, time_of_day) = text.cut('T')
-  Instant { date: try read_date(day), seconds: try read_time(time_of_day else "00:00:00") }
+  date = try read_date(day)
+  if time_of_day is some(rest) {
+    Instant { date, seconds: try read_time(rest) }
+  } else {
+    clocks.midnight(date)
+  }
 }
 
 fn read_rate(text: Str) -> Rate? {
+  claim (spelling.rate_value(text) is not none) == (succeeds and result is not none)
+  claim if succeeds and result is some(rate) {
+    spelling.rate_value(text) == some((rate.ticks.value(), rate.seconds.value()))
+  }
+
   (ticks, seconds) = text.cut('/')
   Rate { ticks: try positive(ticks), seconds: try positive(seconds else "1") }
 }
 
 fn read_wrap(text: Str) -> Positive? {
+  claim succeeds == descriptions.is_wrap(text)
+  claim if succeeds { descriptions.names_wrap(text, result) }
+
   if text == "none" { return none }
   positive(text) else fail mistake("wrap={text} isn't a positive whole number or none")
 }
 
 fn read_fictitious_day(text: Str) -> Date {
+  claim succeeds == descriptions.is_fictitious_day(text)
+  claim if succeeds { result.is_written_as(text) and not result.exists() }
+
   day = read_date(text) else fail mistake("fictitious day '{text}' isn't written like 1900-02-29")
   if day.is_real() {
     fail mistake("{day} is a real day, so it can't be fictitious")

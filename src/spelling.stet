@@ -78,6 +78,14 @@ pub spec fn time_value(text: [u8]) -> Ratio? {
   Ratio { numerator, denominator }
 }
 
+// The ticks and the seconds in TICKS/SECONDS, or in a number of ticks in one second.
+pub spec fn rate_value(text: [u8]) -> (Int, Int)? {
+  (above, below) = text.cut('/')
+  ticks = try natural_value(above)
+  seconds = if below is some(number) { try natural_value(number) } else { 1 }
+  if ticks > 0 and seconds > 0 { (ticks, seconds) } else { none }
+}
+
 // The number that N/D stands for.
 pub spec fn fraction_value(text: [u8]) -> Ratio? {
   (above, below) = text.cut('/')

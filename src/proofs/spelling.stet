@@ -135,3 +135,12 @@ pub proof fn few_digits_are_small(digits: [u8], radix: Int) {
     power_grows_with_exponent(16, digits.size, 15)
   }
 }
+
+pub proof fn time_has_three_fields(text: [u8], hours: [u8], minutes: [u8], seconds: [u8]) {
+  require text.parts(':') == [hours, minutes, seconds]
+  require hours.size == 2, minutes.size == 2, seconds.size == 2
+  claim text.size == 8, text[2] == ':', text[5] == ':'
+  claim text[..2] == hours, text[3..5] == minutes, text[6..] == seconds
+
+  parts_rejoin(text, [hours, minutes, seconds], ":")
+}
