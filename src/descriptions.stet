@@ -1,6 +1,6 @@
 // What the description of a clock means, for the claims about reading one.
-import ./clocks { Instant }
-import ./dates
+import ./clocks { Instant, LegacyClock }
+import ./dates { Date }
 import ./exact { Positive }
 import ./spelling
 
@@ -40,4 +40,54 @@ pub spec fn names_wrap(text: [u8], wrap: Positive?) -> Bool {
 pub spec fn is_fictitious_day(text: [u8]) -> Bool {
   spelling.date_value(text) is some((year, month, day))
     and not 1 <= day <= dates.month_length(year, month)
+}
+
+// What follows `name=` in the first of the words that has that name.
+pub spec fn field(words: [List<u8>], name: [u8]) -> [u8]? {
+  (try words.first_where(word => word.cut('=').0 == name)).cut('=').1
+}
+
+// Whether each word is one of the four fields, as NAME=VALUE, and no two have the same name.
+pub spec fn are_fields(words: [List<u8>]) -> Bool {
+  every i, word in words {
+    (name, value) = word.cut('=')
+    value is not none
+      and (name == "epoch" or name == "rate" or name == "wrap" or name == "fictitious")
+      and every earlier in 0..i { words[earlier].cut('=').0 != name }
+  }
+}
+
+pub spec fn listed_days(description: [u8]) -> List<List<u8>> {
+  if field(description.word_list(), "fictitious") is some(list) { list.parts(',') } else { [] }
+}
+
+// Whether the description is one that has to be accepted. No other may be.
+pub spec fn is_valid(description: [u8]) -> Bool {
+  words = description.word_list()
+  are_fields(words)
+    and field(words, "epoch") is some(epoch)
+    and is_instant(epoch)
+    and field(words, "rate") is some(rate)
+    and spelling.rate_value(rate) is not none
+    and field(words, "wrap") is some(wrap)
+    and is_wrap(wrap)
+    and (every day in listed_days(description) { is_fictitious_day(day) })
+    and (not is_fictitious_day(epoch.cut('T').0) or any day in listed_days(description) {
+      spelling.date_value(day) == spelling.date_value(epoch.cut('T').0)
+    })
+}
+
+// Whether the clock has just the epoch, rate, wrap and fictitious days that are written.
+pub spec fn describes(description: [u8], clock: LegacyClock) -> Bool {
+  words = description.word_list()
+  field(words, "epoch") is some(epoch)
+    and names_instant(epoch, clock.epoch)
+    and field(words, "rate") is some(rate)
+    and spelling.rate_value(rate) == some((clock.rate.ticks.value(), clock.rate.seconds.value()))
+    and field(words, "wrap") is some(wrap)
+    and names_wrap(wrap, clock.wrap)
+    and every date: Date {
+      clock.calendar.invents(date)
+        == any day in listed_days(description) { date.is_written_as(day) }
+    }
 }

@@ -169,6 +169,11 @@ fn read_wrap(text: Str) -> Positive? {
 fn read_fictitious_day(text: Str) -> Date {
   claim succeeds == descriptions.is_fictitious_day(text)
   claim if succeeds { result.is_written_as(text) and not result.exists() }
+  claim every date: Date {
+    if succeeds and date.is_written_as(text) { date == result }
+  } by {
+    if succeeds { date.year.equals_by_value(result.year) }
+  }
 
   day = read_date(text) else fail mistake("fictitious day '{text}' isn't written like 1900-02-29")
   if day.is_real() {
@@ -178,9 +183,29 @@ fn read_fictitious_day(text: Str) -> Date {
   day
 }
 
+fn read_calendar(list: Str) -> Calendar {
+  claim succeeds == every day in list.parts(',') { descriptions.is_fictitious_day(day) }
+  claim if succeeds {
+    every date: Date {
+      result.invents(date) == any day in list.parts(',') { date.is_written_as(day) }
+    }
+  }
+
+  Calendar(list.split(',').map(day => read_fictitious_day(day)))
+}
+
 fn read_fields(description: Str) -> Map<Text, Text> {
+  spec words = description.word_list()
+  claim succeeds == descriptions.are_fields(words)
+  claim if succeeds {
+    every name: Text { result.get(name) == descriptions.field(words, name) }
+  }
+
   var fields = Map<Text, Text>()
-  for field in description.words() {
+  for at, field in description.words().list() {
+    invariant descriptions.are_fields(words[..at])
+    invariant every name: Text { fields.get(name) == descriptions.field(words[..at], name) }
+
     (name, some(value)) = field.cut('=') else fail mistake("'{field}' isn't written as NAME=VALUE")
     if name is not ("epoch" | "rate" | "wrap" | "fictitious") {
       fail mistake("'{name}' isn't epoch, rate, wrap or fictitious")
@@ -195,6 +220,9 @@ fn read_fields(description: Str) -> Map<Text, Text> {
 
 // Reads a description such as "epoch=1899-12-31 rate=1/86400 wrap=none fictitious=1900-02-29".
 pub fn read_clock(description: Str) -> LegacyClock {
+  claim succeeds == descriptions.is_valid(description)
+  claim if succeeds { descriptions.describes(description, result) }
+
   fields = read_fields(description)
   epoch_text = fields.get("epoch") else fail mistake("epoch= is needed")
   rate_text = fields.get("rate") else fail mistake("rate= is needed, in ticks per second")
@@ -207,11 +235,7 @@ pub fn read_clock(description: Str) -> LegacyClock {
   rate = read_rate(rate_text)
     else fail mistake("rate={rate_text} isn't a positive whole number or a fraction like 1/86400")
   wrap = read_wrap(wrap_text)
-  calendar = Calendar(match fields.get("fictitious") {
-    some(list) => list.split(',').map(day => read_fictitious_day(day))
-    none => List<Date>()
-  })
-
+  calendar = if fields.get("fictitious") is some(list) { read_calendar(list) } else { Calendar([]) }
   if not calendar.has(epoch.date) {
     fail mistake("the epoch's day {epoch.date} never existed, and isn't listed as fictitious")
   }

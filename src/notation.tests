@@ -93,6 +93,21 @@ test "one wrong digit anywhere in a long count is noticed" {
   ) fails Mistake { .. }
 }
 
+test "a whole clock reads back from its description" (
+  epoch: Date,
+  rate: Rate,
+  wrap: Positive?,
+  days: List<Date>,
+) {
+  fictitious = ([epoch] + days).filter(day => not day.is_real())
+  listed = fictitious.map(day => "{day}").join(",")
+  description = "epoch={epoch} rate={rate.ticks}/{rate.seconds}"
+    + " wrap={wrap.map(limit => "{limit}") else "none"}"
+    + if fictitious.is_empty() { "" } else { " fictitious={listed}" }
+  expect read_clock(description)
+    == LegacyClock { calendar: Calendar(fictitious), epoch: clocks.midnight(epoch), rate, wrap }
+}
+
 test "a damaged description is read or refused, without a panic" (position: u8, damage: Text) {
   good = "epoch=-4713-11-24T12:00:00.5 rate=0x10/3 wrap=2^32 fictitious=1900-02-29,2100-02-29"
   at = Int(position) % good.size
