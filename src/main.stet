@@ -2,9 +2,11 @@
 import cli
 import io
 import system
+import ./descriptions
 import ./notation { Mistake }
 import ./report { Report }
 import ./search { Search }
+import ./spelling
 
 // Lists every date and time that each tick count could mean. With no COUNT, it reads one from each
 // line of standard input.
@@ -50,29 +52,113 @@ fn each_count(arguments: [Text], handle: fn(Str, Str) fails io.Error) {
   })
 }
 
-// A count that's refused is reported, and doesn't stop the others.
+spec fn Options.are_valid(self) -> Bool {
+  descriptions.is_valid(@clock)
+    and spelling.years_value(@years) is not none
+    and (@to is none or descriptions.is_valid(@to else ""))
+}
+
+// Whether the report has the clock, the years and the other clock that the user wrote.
+spec fn Options.ask_for(self, report: Report) -> Bool {
+  years = report.search.years
+  descriptions.describes(@clock, report.search.clock)
+    and spelling.years_value(@years) == some((years.first.value(), years.last.value()))
+    and if @to is some(description) {
+      report.target is some(target) and descriptions.describes(description, target)
+    } else {
+      report.target is none
+    }
+}
+
+// Returns the exit code. A count that's refused is reported, and doesn't stop the others.
+fn list_counts(report: Report, arguments: [Text], write: fn([u8]) fails io.Error) -> u8 {
+  // Each argument is read as a count on the clock that's searched.
+  claim before notation.read_count(_, clock) { clock == report.search.clock }
+  claim if succeeds and arguments.size > 0 {
+    notation.read_count.calls.size == arguments.size
+      and every text in arguments { notation.read_count(text) called }
+  }
+
+  // Each count that's accepted is listed once, and in full.
+  claim if succeeds {
+    after notation.read_count(text, _) returned _ { Report.write_count(label: text) returned _ }
+  }
+
+  claim before Report.write_count {
+    after Report.write_count returned _ { notation.read_count called }
+  }
+
+  claim if succeeds { Report.write_count never failed }
+  claim if succeeds {
+    result == if notation.read_count failed _ { refused_count_code } else { 0 }
+  }
+
+  var exit_code: u8 = 0
+  each_count(arguments, (place, text) => {
+    count = notation.read_count(text, report.search.clock) catch e {
+      exit_code = complain(refused_count_code, "{place}{e.message}")
+      return
+    }
+
+    report.write_count(text, count, write)
+  })
+
+  exit_code
+}
+
 fn run(options: Options) -> u8 {
+  // Only a wrong option stops the command with a Mistake.
+  claim (fails Mistake { .. }) == not options.are_valid()
+
+  // What's searched is what was asked for, and it's listed under one header.
+  claim before Report.write_count(report, label, count, _) {
+    options.ask_for(report)
+      and spelling.count_value(label) == some(count.value())
+      and Report.write_header returned _
+  }
+
+  claim before list_counts(_, arguments, _) { arguments == options.counts }
+  claim if succeeds {
+    Report.write_header.calls.size == 1 and list_counts.calls.size == 1
+  }
+
+  claim if succeeds { last list_counts returned code and result == code }
+
   clock = notation.read_clock(options.clock) catch e { fail in_option("--clock", e) }
   years = notation.read_years(options.years) catch e { fail in_option("--years", e) }
   target = options.to.map(text => notation.read_clock(text)) catch e { fail in_option("--to", e) }
   report = Report { search: Search(clock, years), target }
   var exit_code: u8 = 0
   io.with_stdout(write => {
-    write(report.header())
-    each_count(options.counts, (place, text) => {
-      count = notation.read_count(text, clock) catch e {
-        exit_code = complain(refused_count_code, "{place}{e.message}")
-        return
-      }
-
-      report.write_count(text, count, write)
-    })
+    report.write_header(write)
+    exit_code = list_counts(report, options.counts, write)
   })
 
   exit_code
 }
 
+// Apart from the help, all that's written is the header and the text of the lines, each once.
+claim never uses Stdout except [io.with_stdout, cli.read, cli.report]
+
+claim before Stdout.write(data) inside Report.write_header,
+  Report.write_candidate,
+  Report.write_no_candidate {
+    not Stdout.write called
+      and ((any Report.header(_) returned text { data == text })
+        or (any report.Line.text(line) returned text {
+          data == text
+            and (Report.candidate_line returned line or Report.line_without_candidate returned line)
+        }))
+  }
+
 fn main() -> u8 {
+  claim before run(options) {
+    any cli.read<Options>(_) returned given { given == options }
+  }
+
+  claim every run(_) returned code { result == code }
+  claim if run failed _ { result == failure_code }
+
   options = cli.read<Options>("epochs", reject_repeats: true) catch e { return cli.report(e) }
   run(options) catch failure {
     match failure {

@@ -11,9 +11,11 @@ const nanoseconds_per_second = 1_000_000_000
 // `target` is the clock to restate the candidates on, if there is one.
 pub data Report { search: Search, target: LegacyClock? }
 
-pub fn Report.header(self) -> Text {
+fn Report.header(self) -> Text {
   "count\twraps\ttime{if @target is none { "" } else { "\tto_count\tto_wraps" }}\tnotes\n"
 }
+
+pub fn Report.write_header<E>(self, write: fn([u8]) fails E) { write(@header()) }
 
 // Rounding down keeps a time on its own day, and so in its year and on its side of a fictitious
 // day.
@@ -221,10 +223,16 @@ fn Report.line_without_candidate(self, label: Str) -> Line {
 
 // Every line of the list is written by one of these two, so that claims can speak of their calls.
 fn Report.write_candidate<E>(self, label: Str, candidate: Candidate, write: fn([u8]) fails E) {
+  claim before Report.candidate_line(report, text, listed) {
+    report == self and text == label and listed == candidate
+  }
+
   write(@candidate_line(label, candidate).text())
 }
 
 fn Report.write_no_candidate<E>(self, label: Str, write: fn([u8]) fails E) {
+  claim before Report.line_without_candidate(report, text) { report == self and text == label }
+
   write(@line_without_candidate(label).text())
 }
 

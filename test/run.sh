@@ -28,3 +28,9 @@ code=0
 "$PROGRAM" --clock 'epoch=1970-01-01 rate=1 wrap=none' --years 1970 1 > /dev/full 2> err || code=$?
 test "$code" = 2
 grep -q 'the list is incomplete' err
+
+# Nor does one whose counts couldn't be read.
+code=0
+"$PROGRAM" --clock 'epoch=1970-01-01 rate=1 wrap=none' --years 1970 < . > out 2> err || code=$?
+test "$code" = 2
+grep -q 'the list is incomplete' err
