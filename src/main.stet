@@ -140,16 +140,13 @@ fn run(options: Options) -> u8 {
 // Apart from the help, all that's written is the header and the text of the lines, each once.
 claim never uses Stdout except [io.with_stdout, cli.read, cli.report]
 
-claim before Stdout.write(data) inside Report.write_header,
-  Report.write_candidate,
-  Report.write_no_candidate {
-    not Stdout.write called
-      and ((any Report.header(_) returned text { data == text })
-        or (any report.Line.text(line) returned text {
-          data == text
-            and (Report.candidate_line returned line or Report.line_without_candidate returned line)
-        }))
-  }
+claim never uses report.Line.write_to except [Report.write_candidate, Report.write_no_candidate]
+claim never uses Report.write_candidate except [Report.write_count]
+claim never uses Report.write_no_candidate except [Report.write_count]
+
+claim before Stdout.write(data) inside Report.write_header, report.Line.write_to {
+  not Stdout.write called and (Report.header returned data or report.Line.text returned data)
+}
 
 fn main() -> u8 {
   claim before run(options) {

@@ -221,19 +221,28 @@ fn Report.line_without_candidate(self, label: Str) -> Line {
   line
 }
 
-// Every line of the list is written by one of these two, so that claims can speak of their calls.
+// Claims can't see the calls of `write`, so they speak of the calls of these three.
+fn Line.write_to<E>(self, write: fn([u8]) fails E) {
+  claim before Line.text(line) { line == self }
+
+  write(@text())
+}
+
 fn Report.write_candidate<E>(self, label: Str, candidate: Candidate, write: fn([u8]) fails E) {
-  claim before Report.candidate_line(report, text, listed) {
-    report == self and text == label and listed == candidate
+  claim before Line.write_to(line, _) {
+    Report.candidate_line(self, label, candidate) returned line
   }
 
-  write(@candidate_line(label, candidate).text())
+  claim Line.write_to.calls.size == 1 and succeeds == Line.write_to returned _
+
+  @candidate_line(label, candidate).write_to(write)
 }
 
 fn Report.write_no_candidate<E>(self, label: Str, write: fn([u8]) fails E) {
-  claim before Report.line_without_candidate(report, text) { report == self and text == label }
+  claim before Line.write_to(line, _) { Report.line_without_candidate(self, label) returned line }
+  claim Line.write_to.calls.size == 1 and succeeds == Line.write_to returned _
 
-  write(@line_without_candidate(label).text())
+  @line_without_candidate(label).write_to(write)
 }
 
 // Writes a line for each candidate, or one to say that there's none. `label` is the count as the
