@@ -32,10 +32,8 @@ pub Date is Shown {
     proof {
       spec digits = decimal(@year.magnitude.value())
       spelling.padded_number_reads_back(@year.magnitude.value(), 4 - digits.char_count())
-      prove year[sign.size..] == digits.pad_start(4, '0')
       prove spelling.year_value(year) == some(@year.value())
       spelling.two_digits_read_back(@month)
-      spelling.two_digits_read_back(@day)
       spelling.date_reads_back(year, zero_padded(@month, 2), zero_padded(@day, 2))
     }
 

@@ -49,7 +49,6 @@ fn binary_digits(text: [u8], bits_per_digit: Int) -> Integer? {
 
   (high, low) = (text[..text.size / 2], text[text.size / 2..])
   proof {
-    prove text == high + low
     spelling.digits_join(high, low, radix)
     powers_agree(2, bits_per_digit * low.size)
     power_of_power(2, bits_per_digit, low.size)

@@ -289,7 +289,6 @@ pub fn Report.write_count<E>(self, label: Str, count: Integer, write: fn([u8]) f
   var has_candidate = false
   spec all = @search.candidates(count)
   for candidate in @search.candidates(count) {
-    invariant _rest.clock == @search.clock and _rest.count == count
     invariant has_candidate == Report.write_candidate called
     invariant every wraps: Integer {
       if _rest.will_give(wraps) { all.will_give(wraps) }

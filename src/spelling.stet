@@ -2,8 +2,6 @@
 // stated in these words, which share nothing with the code that does either.
 part proofs/spelling
 
-import time
-
 // A number that may not be whole.
 pub spec data Ratio { numerator: Int, denominator: Int } where denominator > 0
 

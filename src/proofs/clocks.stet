@@ -28,8 +28,11 @@ proof fn ticks_follow_seconds(
   spec scale = clock.epoch.seconds.denominator.value() * clock.rate.ticks.value()
   prove clock.tick_parts(a) * b_parts - clock.tick_parts(b) * a_parts
     == lead(clock.calendar, a, b) * scale
+
+  // The same difference, in terms of the ticks.
   prove clock.tick_parts(a) * b_parts - clock.tick_parts(b) * a_parts
     == (a_ticks - b_ticks) * (clock.parts_per_tick(a) * b_parts)
+
   scaled_numbers_share_a_sign(
     a_ticks - b_ticks,
     clock.parts_per_tick(a) * b_parts,
@@ -58,6 +61,8 @@ proof fn seconds_follow_time(calendar: Calendar, a: Instant, b: Instant) {
     a_day_outweighs_its_seconds(calendar, a, b)
   } else if b.date.precedes(a.date) {
     calendars.positions_are_in_order(calendar, b.date, a.date)
+
+    // This mirrors the case above.
     a_day_outweighs_its_seconds(calendar, b, a)
   } else {
     a.date.year.equals_by_value(b.date.year)

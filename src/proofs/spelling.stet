@@ -1,29 +1,13 @@
 part of spelling
 
-proof fn leading_zeros_add_nothing(zeros: Int, digits: [u8]) {
-  decreases (digits.size, max(zeros, 0))
-  claim value_of_digits(repeated_byte('0', zeros) + digits, 10) == value_of_digits(digits, 10)
-
-  if digits.size > 0 {
-    leading_zeros_add_nothing(zeros, digits[..digits.size - 1])
-  } else if zeros > 0 {
-    leading_zeros_add_nothing(zeros - 1, digits)
-  }
-}
-
 pub proof fn padded_number_reads_back(n: Int, zeros: Int) {
   require n >= 0
   claim decimal_value(repeated_byte('0', zeros) + decimal(n)) == some(n)
-
-  leading_zeros_add_nothing(zeros, decimal(n))
-  decimal_back(n)
 }
 
 pub proof fn two_digits_read_back(n: Int) {
   require 0 <= n <= 99
   claim zero_padded(n, 2).size == 2, decimal_value(zero_padded(n, 2)) == some(n)
-
-  number_reads_back(n, 2)
 }
 
 pub proof fn date_reads_back(year: [u8], month: [u8], day: [u8]) {
@@ -34,11 +18,6 @@ pub proof fn date_reads_back(year: [u8], month: [u8], day: [u8]) {
       and 1 <= m <= 12 {
     date_value(year + "-" + month + "-" + day) == some((y, m, d))
   }
-
-  spec text = year + "-" + month + "-" + day
-  prove text[..year.size] == year
-  prove text[year.size + 1..year.size + 3] == month
-  prove text[year.size + 4..] == day
 }
 
 pub proof fn whole_seconds_read_back(hour: Int, minute: Int, second: Int) {
@@ -48,11 +27,6 @@ pub proof fn whole_seconds_read_back(hour: Int, minute: Int, second: Int) {
   claim whole_seconds_value(text) == some((hour * 60 + minute) * 60 + second)
 
   two_digits_read_back(hour)
-  two_digits_read_back(minute)
-  two_digits_read_back(second)
-  prove text[..2] == zero_padded(hour, 2)
-  prove text[3..5] == zero_padded(minute, 2)
-  prove text[6..] == zero_padded(second, 2)
 }
 
 pub proof fn trailing_zeros_only_scale(digits: [u8], kept: Int) {
@@ -74,7 +48,6 @@ pub proof fn time_reads_back(whole: [u8], seconds: Int, nanoseconds: Int, kept: 
   claim time_value(whole + "." + places[..kept]) is some(value)
     and value.equals(seconds * 1_000_000_000 + nanoseconds, 1_000_000_000)
 
-  time.fraction_digits_give_nanos(nanoseconds)
   number_reads_back(nanoseconds, 9)
   trailing_zeros_only_scale(places, kept)
   power_of_sum(10, kept, 9 - kept)
@@ -90,10 +63,6 @@ pub proof fn fraction_reads_back(numerator: Int, denominator: Int) {
   require numerator >= 0, denominator > 0
   claim fraction_value(decimal(numerator) + "/" + decimal(denominator))
     == some(Ratio { numerator, denominator })
-
-  cut_join(decimal(numerator), '/', decimal(denominator))
-  decimal_back(numerator)
-  decimal_back(denominator)
 }
 
 pub proof fn date_ends_before_t(date: [u8], rest: [u8]) {
@@ -101,8 +70,6 @@ pub proof fn date_ends_before_t(date: [u8], rest: [u8]) {
   claim (date + "T" + rest).cut('T').0 == date, (date + "T" + rest).cut('T').1 == some(rest)
 
   prove every i in 0..date.size { date[i] != 'T' }
-
-  cut_join(date, 'T', rest)
 }
 
 pub proof fn digits_join(high: [u8], low: [u8], radix: Int) {
@@ -121,7 +88,6 @@ proof fn digits_are_below_a_power(digits: [u8], radix: Int) {
   if digits.size > 0 {
     rest = digits[..digits.size - 1]
     digits_are_below_a_power(rest, radix)
-    scaling_keeps_order(value_of_digits(rest, radix), radix.power(rest.size), radix)
   }
 }
 
@@ -141,6 +107,4 @@ pub proof fn time_has_three_fields(text: [u8], hours: [u8], minutes: [u8], secon
   require hours.size == 2, minutes.size == 2, seconds.size == 2
   claim text.size == 8, text[2] == ':', text[5] == ':'
   claim text[..2] == hours, text[3..5] == minutes, text[6..] == seconds
-
-  parts_rejoin(text, [hours, minutes, seconds], ":")
 }
