@@ -72,12 +72,14 @@ spec fn Options.ask_for(self, report: Report) -> Bool {
 
 // Returns the exit code. A count that's refused is reported, and doesn't stop the others.
 fn list_counts(report: Report, arguments: [Text], write: fn([u8]) fails io.Error) -> u8 {
-  // Each argument is read as a count on the clock that's searched.
+  // Each argument is read as a count on the clock that's searched, or else standard input is.
   claim before notation.read_count(_, clock) { clock == report.search.clock }
   claim if succeeds and arguments.size > 0 {
     notation.read_count.calls.size == arguments.size
       and every text in arguments { notation.read_count(text) called }
   }
+
+  claim if succeeds { io.each_stdin_line called == arguments.is_empty() }
 
   // Each count that's accepted is listed once, and in full.
   claim if succeeds {
@@ -90,7 +92,7 @@ fn list_counts(report: Report, arguments: [Text], write: fn([u8]) fails io.Error
 
   claim if succeeds { Report.write_count never failed }
   claim if succeeds {
-    result == if notation.read_count failed _ { refused_count_code } else { 0 }
+    result == if notation.read_count failed _ { 1 } else { 0 }
   }
 
   var exit_code: u8 = 0
@@ -124,6 +126,11 @@ fn run(options: Options) -> u8 {
 
   claim if succeeds { last list_counts returned code and result == code }
 
+  // A list that's incomplete never passes for a whole one.
+  claim if succeeds {
+    io.with_stdout never failed and io.each_stdin_line never failed
+  }
+
   clock = notation.read_clock(options.clock) catch e { fail in_option("--clock", e) }
   years = notation.read_years(options.years) catch e { fail in_option("--years", e) }
   target = options.to.map(text => notation.read_clock(text)) catch e { fail in_option("--to", e) }
@@ -153,8 +160,9 @@ fn main() -> u8 {
     any cli.read<Options>(_) returned given { given == options }
   }
 
+  claim run called or cli.read<Options> failed _
   claim every run(_) returned code { result == code }
-  claim if run failed _ { result == failure_code }
+  claim if run failed _ { result == 2 }
 
   options = cli.read<Options>("epochs", reject_repeats: true) catch e { return cli.report(e) }
   run(options) catch failure {
