@@ -20,6 +20,7 @@
 - A count is refused if it, or its negative, is at least the wrap value. The counter couldn't have
   held it, so the count or the description is probably wrong.
 - A count with a decimal point is refused. For parts of a tick, describe a faster clock.
+- A minus sign applies to the whole count, so -2^2 is -4. A plus sign is refused.
 - A restated count on a clock that wraps is never negative. Before that clock's epoch, its number
   of wraps is negative instead.
 - A count is restated from the exact time, and not from the rounded one that's shown.

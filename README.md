@@ -54,23 +54,55 @@ to the nanosecond, and `to_count` to a whole tick. The notes give the exact amou
 A count with no candidate gets a line that says so.
 
 It exits with 1 if it refused some count, after it has listed the others. It exits with 2 for a
-mistake in an option, or if reading or writing failed.
+mistake in an option, or if reading or writing failed, and with 141 if its reader closed the pipe.
 
 ## What's proved
-These hold for every clock, count and range of years, in calls that return:
-- The search gives every time in the range that a count could mean, and no other. It gives them
-  once each, in order of wraps.
-- Each of those is exactly its number of ticks from the epoch, counting real days and the clock's
-  fictitious ones. Its date is a real Gregorian day or one that was listed as fictitious, and the
-  test that tells the two apart is right.
-- When a time is rounded to nanoseconds, or a restated count to ticks, what's kept and what's
-  dropped add up to the exact value, and less than one unit is dropped.
-- A restated count is what the other counter shows at that moment, after wrapping. There's none
-  exactly when that clock doesn't count the day. Ticks come back unchanged from a date on their
-  own clock.
+These hold for every clock, count and range of years, in calls that return.
+
+**Reading.** src/spelling.stet and src/descriptions.stet say what the texts mean.
+- The clock that's searched has exactly the epoch, rate, wrap and fictitious days in `--clock`, and
+  the same goes for `--to`. The years and each count have the values that are written.
+- A description, a range of years or a count is refused only if it's wrong, and always if it is.
+
+**Finding.**
+- Each time in the range that a count could mean gets exactly one line, and no other time does. A
+  count gets the line that says it has no candidate just when it has none.
+- Each of a count's lines has a later date and time than the one before. More ticks or more wraps
+  always mean a later date and time, and a number of ticks has only one.
+- A candidate is exactly its number of ticks from the epoch, counting real days and the clock's
+  fictitious ones. Its date is a real Gregorian day or one that was listed as fictitious.
+- Ticks come back unchanged from a date on their own clock.
+
+**Printing.**
+- A line shows the count as it was written, its wraps, its date, and its time of day rounded down to
+  the nanosecond.
+- It's flagged as fictitious just when its day never existed, and as before the epoch just when its
+  time is.
+- `to_count` and `to_wraps` are what the other counter shows at the exact time. They're dashes, with
+  a note, just when that clock doesn't count the day.
+- There's a note on rounding just when something was dropped from the time or from `to_count`, and
+  its fraction is exactly what was dropped.
+- Nothing goes to standard output but the help, the header and these lines. Each count that's
+  accepted is listed once.
+- The exit code is 2 if a clock or the years are wrong, or if reading or writing reports a failure.
+  Otherwise a run that lists counts exits with 1 if it refused one, and with 0 if it didn't.
+
+The proofs rely on the claims of Stet's own libraries, for big numbers, dates and text. They don't
+rule out a panic, or a call that never ends.
+
+## What's checked at run time
+A fraction is reduced by the library's greatest common divisor, which isn't proved. So every call
+checks that it divides evenly, and would panic before it printed a wrong amount.
 
 ## What's only tested
-Reading the options and counts is only tested. So is writing the lines: that each candidate gets
-one, how dates and fractions are spelled, and that the notes on fictitious days and rounding appear
-when they should. test/reference.py compares the whole output with a separate model on random
-clocks, and test/large.sh tries long lists and a count of 20,000 digits.
+- Splitting the command line into options, splitting standard input into counts, and that the
+  counts are listed in the order they were given.
+- That a finished line is handed to standard output. That's one call in `Line.write_to`: what it
+  writes is proved, but not that it's made.
+- The header, the wording and line numbers of error messages, and that times and fractions are in
+  their shortest forms.
+
+test/reference.py compares standard output, standard error and the exit code with a separate model,
+on 600 random runs. It draws years up to 10^30 on both sides of zero, epochs that are far away or
+finer than a nanosecond, counts that are negative or refused, each way to write a number, and both
+ways to give counts. test/large.sh tries long lists and a count of 20,000 digits.
