@@ -51,12 +51,6 @@ pub proof fn time_reads_back(whole: [u8], seconds: Int, nanoseconds: Int, kept: 
   number_reads_back(nanoseconds, 9)
   trailing_zeros_only_scale(places, kept)
   power_of_sum(10, kept, 9 - kept)
-  prove Int(10).power(9) == 1_000_000_000
-  spec text = whole + "." + places[..kept]
-  prove text[..8] == whole
-  prove text[9..] == places[..kept]
-  prove kept > 0
-  prove decimal_value(places[..kept]) == some(value_of_digits(places[..kept], 10))
 }
 
 pub proof fn fraction_reads_back(numerator: Int, denominator: Int) {
