@@ -34,3 +34,8 @@ code=0
 "$PROGRAM" --clock 'epoch=1970-01-01 rate=1 wrap=none' --years 1970 < . > out 2> err || code=$?
 test "$code" = 2
 grep -q 'the list is incomplete' err
+
+# Help that couldn't be written is a failure to write, and not a crash.
+code=0
+"$PROGRAM" --help > /dev/full 2> err || code=$?
+test "$code" = 2
