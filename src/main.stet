@@ -144,6 +144,13 @@ fn run(options: Options) -> u8 {
   exit_code
 }
 
+// Prints the help, or what's wrong with the command line, and returns the exit code.
+fn explain_usage(reason: cli.Error) -> u8 {
+  // By itself, cli.report wouldn't notice that the help was lost.
+  io.with_stdout(_ => { _ = cli.report(reason) })
+  reason.exit_code()
+}
+
 // Apart from the help, all that's written is the header and the text of the lines, each once.
 claim never uses Stdout except [io.with_stdout, cli.read, cli.report]
 
@@ -162,9 +169,12 @@ fn main() -> u8 {
 
   claim run called or cli.read<Options> failed _
   claim every run(_) returned code { result == code }
-  claim if run failed _ { result == 2 }
+  claim if run failed _ or io.with_stdout failed _ { result == 2 }
 
-  options = cli.read<Options>("epochs", reject_repeats: true) catch e { return cli.report(e) }
+  options = cli.read<Options>("epochs", reject_repeats: true, prints_help: false) catch reason {
+    return explain_usage(reason) catch e { complain(failure_code, "the help is incomplete: {e}") }
+  }
+
   run(options) catch failure {
     match failure {
       Mistake(mistake) => complain(failure_code, mistake.message)
