@@ -67,6 +67,13 @@ test "a power that's too large to work out is refused for that reason" {
     == "{power} has an exponent above 9999, so write the number in full"
 }
 
+test "a power with a malformed base isn't blamed on its exponent" {
+  text = each("x^10000", "1.5^10000", "^10000")
+  expect read_count(text, read_clock(unix)) fails Mistake {
+    message: "'{text}' isn't a whole number",
+  }
+}
+
 test "a count has to fit its counter" {
   byte = clock(date(1970, 1, 1), (1, 1), wrap: 256)
   expect read_count("255", byte) == whole(255) and read_count("-255", byte) == whole(-255)
