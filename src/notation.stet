@@ -62,6 +62,9 @@ fn natural(text: Str) -> Integer? {
   claim if succeeds { is_value(result, spelling.natural_value(text)) }
   claim if fails { spelling.natural_value(text) is none }
 
+  // The advice to write a number in full is only given for a power that has a value.
+  claim if fails { spelling.is_power(text) }
+
   if text.strip_prefix("0x") is some(rest) { return binary_digits(rest, 4) }
   if text.strip_prefix("0o") is some(rest) { return binary_digits(rest, 3) }
   (base, some(power)) = text.cut('^') else return digits(text)

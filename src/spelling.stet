@@ -19,6 +19,12 @@ pub spec fn digits_value(text: [u8], radix: Int) -> Int? {
 
 pub spec fn decimal_value(text: [u8]) -> Int? { digits_value(text, 10) }
 
+// Whether the text is BASE^EXPONENT, however large its exponent is.
+pub spec fn is_power(text: [u8]) -> Bool {
+  (base, some(exponent)) = text.cut('^') else return false
+  decimal_value(base) is not none and decimal_value(exponent) is not none
+}
+
 // A number with no sign, as 256, 0x100, 0o400 or 2^8. An exponent is at most 9999.
 pub spec fn natural_value(text: [u8]) -> Int? {
   if text.starts_with("0x") { return digits_value(text[2..], 16) }
