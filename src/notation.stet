@@ -67,10 +67,11 @@ fn natural(text: Str) -> Integer? {
 
   if text.strip_prefix("0x") is some(rest) { return binary_digits(rest, 4) }
   if text.strip_prefix("0o") is some(rest) { return binary_digits(rest, 3) }
-  (base, some(power)) = text.cut('^') else return digits(text)
+  (base_digits, some(power)) = text.cut('^') else return digits(text)
+  base = try digits(base_digits)
   if (try digits(power)).to_int() is some(exponent) and exponent <= max_exponent {
-    proof if spelling.decimal_value(base) is some(value) { powers_agree(value, exponent) }
-    return (try digits(base)).pow(exponent)
+    proof powers_agree(base.value(), exponent)
+    return base.pow(exponent)
   }
 
   fail mistake("{text} has an exponent above {max_exponent}, so write the number in full")
