@@ -126,6 +126,11 @@ fn run(options: Options) -> u8 {
 
   claim if succeeds { last list_counts returned code and result == code }
 
+  // The header reaches standard output.
+  claim if succeeds {
+    after Report.header returned text { Stdout.write(text) called }
+  }
+
   // A list that's incomplete never passes for a whole one.
   claim if succeeds {
     io.with_stdout never failed and io.each_stdin_line never failed
@@ -160,6 +165,11 @@ claim never uses Report.write_no_candidate except [Report.write_count]
 
 claim before Stdout.write(data) inside Report.write_header, report.Line.write_to {
   not Stdout.write called and (Report.header returned data or report.Line.text returned data)
+}
+
+// Each candidate's line is handed to standard output before the next one is looked for.
+claim before search.Candidates.next inside Report.write_count {
+  Stdout.write.calls.size == Report.write_candidate.calls.size
 }
 
 fn main() -> u8 {

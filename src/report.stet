@@ -15,7 +15,12 @@ fn Report.header(self) -> Text {
   "count\twraps\ttime{if @target is none { "" } else { "\tto_count\tto_wraps" }}\tnotes\n"
 }
 
-pub fn Report.write_header<E>(self, write: fn([u8]) fails E) { write(@header()) }
+pub fn Report.write_header<E>(self, write: fn([u8]) fails E) {
+  claim before Report.header(report) { report == self }
+  claim Report.header.calls.size == 1
+
+  write(@header())
+}
 
 // Rounding down keeps a time on its own day, and so in its year and on its side of a fictitious
 // day.
@@ -224,6 +229,7 @@ fn Report.line_without_candidate(self, label: Str) -> Line {
 // Claims can't see the calls of `write`, so they speak of the calls of these three.
 fn Line.write_to<E>(self, write: fn([u8]) fails E) {
   claim before Line.text(line) { line == self }
+  claim Line.text.calls.size == 1
 
   write(@text())
 }
@@ -284,6 +290,11 @@ pub fn Report.write_count<E>(self, label: Str, count: Integer, write: fn([u8]) f
 
   claim if succeeds {
     Report.write_candidate never failed and Report.write_no_candidate never failed
+  }
+
+  // The search goes on after the last candidate too, so main.stet's rule on `next` covers them all.
+  claim if succeeds {
+    after Report.write_candidate returned _ { search.Candidates.next called }
   }
 
   var has_candidate = false
