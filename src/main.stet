@@ -39,19 +39,6 @@ fn in_option(option: Str, mistake: Mistake) -> Mistake {
   Mistake { message: "{option}: {mistake.message}" }
 }
 
-// Passes each count's text to `handle`, after a prefix that says where it came from.
-fn each_count(arguments: [Text], handle: fn(Str, Str) fails io.Error) {
-  for argument in arguments { handle("", argument) }
-  if not arguments.is_empty() { return }
-
-  var line_number = 0
-  io.each_stdin_line(line => {
-    line_number += 1
-    text = line.trim().utf8_lossy()
-    if not text.is_empty() { handle("line {line_number}: ", text) }
-  })
-}
-
 spec fn Options.are_valid(self) -> Bool {
   descriptions.is_valid(@clock)
     and spelling.years_value(@years) is not none
@@ -70,40 +57,65 @@ spec fn Options.ask_for(self, report: Report) -> Bool {
     }
 }
 
-// Returns the exit code. A count that's refused is reported, and doesn't stop the others.
+// Lists a count's candidates, or else says why it's refused and returns false. `place` is a prefix
+// for that message, to say where the count came from.
+fn list_count(report: Report, place: Str, text: Str, write: fn([u8]) fails io.Error) -> Bool {
+  claim if succeeds { result == notation.is_count(text, report.search.clock) }
+  claim before Report.write_count(listed, label, count, _) {
+    listed == report and label == text and spelling.count_value(text) == some(count.value())
+  }
+
+  // No count is passed over in silence. It's listed once and in full, or it's reported.
+  claim if succeeds {
+    Report.write_count.calls.size == Int(result) and Report.write_count never failed
+  }
+
+  claim if succeeds { io.report.calls.size == Int(not result) }
+
+  count = notation.read_count(text, report.search.clock) catch e {
+    _ = complain(refused_count_code, "{place}{e.message}")
+    return false
+  }
+
+  report.write_count(text, count, write)
+  true
+}
+
+// Returns the exit code. A count that's refused doesn't stop the others.
 fn list_counts(report: Report, arguments: [Text], write: fn([u8]) fails io.Error) -> u8 {
-  // Each argument is read as a count on the clock that's searched, or else standard input is.
-  claim before notation.read_count(_, clock) { clock == report.search.clock }
-  claim if succeeds and arguments.size > 0 {
-    notation.read_count.calls.size == arguments.size
-      and every text in arguments { notation.read_count(text) called }
+  // Each argument is listed once, in order. If there are none, standard input is read.
+  claim before list_count(listed, _, text, _) {
+    listed == report
+      and (arguments.is_empty() or arguments.get(list_count.calls.size) == some(text))
   }
 
-  claim if succeeds { io.each_stdin_line called == arguments.is_empty() }
-
-  // Each count that's accepted is listed once, and in full.
+  claim if succeeds and arguments.size > 0 { list_count.calls.size == arguments.size }
+  claim if succeeds { io.each_stdin_line.calls.size == Int(arguments.is_empty()) }
+  claim if succeeds { list_count never failed }
   claim if succeeds {
-    after notation.read_count(text, _) returned _ { Report.write_count(label: text) returned _ }
-  }
-
-  claim before Report.write_count {
-    after Report.write_count returned _ { notation.read_count called }
-  }
-
-  claim if succeeds { Report.write_count never failed }
-  claim if succeeds {
-    result == if notation.read_count failed _ { 1 } else { 0 }
+    result == if list_count returned false { 1 } else { 0 }
   }
 
   var exit_code: u8 = 0
-  each_count(arguments, (place, text) => {
-    count = notation.read_count(text, report.search.clock) catch e {
-      exit_code = complain(refused_count_code, "{place}{e.message}")
-      return
-    }
+  for argument in arguments {
+    if not list_count(report, "", argument, write) { exit_code = refused_count_code }
+  }
 
-    report.write_count(text, count, write)
-  })
+  if arguments.is_empty() {
+    var line_number = 0
+    io.each_stdin_line(line => {
+      // Each line that isn't blank is one count, without the spaces around it.
+      claim list_count.calls.size == Int(not line.trim().is_empty())
+      claim before list_count(_, _, text, _) { text == line.trim().utf8_lossy() }
+
+      line_number += 1
+      if line.trim().is_empty() { return }
+      text = line.trim().utf8_lossy()
+      if not list_count(report, "line {line_number}: ", text, write) {
+        exit_code = refused_count_code
+      }
+    })
+  }
 
   exit_code
 }
@@ -162,6 +174,10 @@ claim never uses Stdout except [io.with_stdout, cli.read, cli.report]
 claim never uses report.Line.write_to except [Report.write_candidate, Report.write_no_candidate]
 claim never uses Report.write_candidate except [Report.write_count]
 claim never uses Report.write_no_candidate except [Report.write_count]
+claim never uses Report.write_count except [list_count]
+claim never uses list_count except [list_counts]
+claim never uses list_counts except [run]
+claim never uses Report.write_header except [run]
 
 claim before Stdout.write(data) inside Report.write_header, report.Line.write_to {
   not Stdout.write called and (Report.header returned data or report.Line.text returned data)
@@ -172,12 +188,17 @@ claim before search.Candidates.next inside Report.write_count {
   Stdout.write.calls.size == Report.write_candidate.calls.size
 }
 
+// Nothing else takes counts from standard input, or ends the command before they're all listed.
+claim never uses Stdin except [io.each_stdin_line]
+claim never uses io.each_stdin_line except [list_counts]
+claim never uses Exit except [cli.read]
+
 fn main() -> u8 {
   claim before run(options) {
     any cli.read<Options>(_) returned given { given == options }
   }
 
-  claim run called or cli.read<Options> failed _
+  claim run.calls.size == Int(cli.read<Options> returned _)
   claim every run(_) returned code { result == code }
   claim if run failed _ or io.with_stdout failed _ { result == 2 }
 
