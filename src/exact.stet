@@ -79,7 +79,8 @@ pub Fraction is Shown {
   fn text(self) -> Text {
     claim if @numerator.value() >= 0 { @is_written_as(result) }
 
-    common = @numerator.magnitude.gcd(@denominator.magnitude).to_integer()
+    common = Positive.of(@numerator.magnitude.gcd(@denominator.magnitude).to_integer())
+      else panic("a factor of a denominator isn't zero")
     (above, below) = (divide_by_factor(@numerator, common), divide_by_factor(@denominator, common))
     proof if @numerator.value() >= 0 { spelling.fraction_reads_back(above.value(), below.value()) }
     "{above}/{below}"

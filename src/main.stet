@@ -1,4 +1,6 @@
 // The command: reads the options and the counts, and prints each count's candidates.
+must only panic explicitly
+
 import cli
 import io
 import system
@@ -199,6 +201,7 @@ fn main() -> u8 {
   }
 
   claim run.calls.size == Int(cli.read<Options> returned _)
+  claim every cli.read<Options>(_) failed stop { stop.reason is :help or result == 2 }
   claim every run(_) returned code { result == code }
   claim if run failed _ or io.with_stdout failed _ { result == 2 }
 

@@ -122,6 +122,10 @@ fn read_time(text: Str) -> Fraction? {
     value.equals(seconds.numerator.value(), seconds.denominator.value())
   }
 
+  claim if result is some(seconds) {
+    0 <= seconds.numerator.value() < 24 * 60 * 60 * seconds.denominator.value()
+  }
+
   (whole, places) = text.cut('.')
   [hours, minutes, seconds] = whole.split(':').list() else return none
   (hour, minute, second) = (try two_digits(hours), try two_digits(minutes), try two_digits(seconds))
@@ -132,6 +136,10 @@ fn read_time(text: Str) -> Fraction? {
   denominator = Integer.from_int(10).pow(decimals.size)
   proof {
     powers_agree(10, decimals.size)
+    if spelling.decimal_value(decimals) is not none {
+      spelling.digits_are_below_a_power(decimals, 10)
+    }
+
     prove text[..8] == whole and text[9..] == decimals
   }
 

@@ -74,7 +74,7 @@ pub proof fn digits_join(high: [u8], low: [u8], radix: Int) {
   if low.size > 0 { digits_join(high, low[..low.size - 1], radix) }
 }
 
-proof fn digits_are_below_a_power(digits: [u8], radix: Int) {
+pub proof fn digits_are_below_a_power(digits: [u8], radix: Int) {
   require radix >= 1, every byte in digits { digit_of(byte) < radix }
   decreases digits.size
   claim value_of_digits(digits, radix) < radix.power(digits.size)
