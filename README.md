@@ -48,10 +48,11 @@ Counts, rates and wraps are made of whole numbers of any size, written as `256`,
 of them, and the year before 1 is 0, so 4714 BC is `-4713`.
 
 ## Output
-The columns are separated by tabs, and a dash stands for nothing. `wraps` is how often the counter
-had wrapped since its epoch, and `to_wraps` is the same for the other clock. Times are rounded down
-to the nanosecond, and `to_count` to a whole tick. The notes give the exact amount that was dropped.
-A count with no candidate gets a line that says so.
+The columns are separated by tabs, and a dash stands for nothing. `wraps` is how many times the wrap
+value has to be added to the count, as it's written, to give the ticks since the epoch. `to_wraps`
+is the same for `to_count` on the other clock. Times are rounded down to the nanosecond, and
+`to_count` to a whole tick. The notes give the exact amount that was dropped. A count with no
+candidate gets a line that says so.
 
 It exits with 1 if it refused some count, after it has listed the others. It exits with 2 for a
 mistake in an option, or if reading or writing failed, and with 141 if its reader closed the pipe.

@@ -53,6 +53,15 @@ test "a count that's refused doesn't stop the others" with scenarios {
   })
 }
 
+test "a byte-order mark is ignored, and a lone CR doesn't end a line" with scenarios {
+  stdout = "{header}0\t0\t1980-01-06T00:00:00\t-\n"
+  stderr = "epochs: line 2: '1\\x0d2' isn't a whole number\n"
+  with_tool(() => {
+    expect run_command("{gps_weeks} --years 1980", input: "\u{feff}0\n1\r2\r")
+      == CommandResult { exit_code: 1, stdout, stderr }
+  })
+}
+
 test "a mistake in an option stops the command before it prints" with scenarios {
   with_tool(() => {
     expect run_command("--clock rate=1 --years 1980 0") == refusal("--clock: epoch= is needed")

@@ -63,6 +63,18 @@ test "a fictitious day has a count only on a clock that shares it" {
     == "60\t0\t1900-02-29T00:00:00\t24\t0\tfictitious day\n"
 }
 
+test "a real time isn't flagged when the other clock's last tick was on a fictitious day" {
+  weeks = "epoch=1900-02-22 rate=1/604800 wrap=none fictitious=1900-02-29"
+  expect lines(spreadsheet, "1900", "61", to: weeks)
+    == "61\t0\t1900-03-01T00:00:00\t1\t0\tto_count rounded down by 1/7 tick\n"
+  expect lines(weeks, "1900", "1") == "1\t0\t1900-02-29T00:00:00\tfictitious day\n"
+}
+
+test "wraps are added to a negative count as it's written" {
+  expect lines(unix, "1969", "-1", to: unix)
+    == "-1\t0\t1969-12-31T23:59:59\t4294967295\t-1\tbefore the epoch\n"
+}
+
 test "a count with no candidate fills the other clock's columns too" {
   expect lines(unix, "2000", "5", to: unix) == "5\t-\t-\t-\t-\tno candidate in these years\n"
 }
