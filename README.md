@@ -64,6 +64,8 @@ These hold for every clock, count and range of years, in calls that return.
 - The clock that's searched has exactly the epoch, rate, wrap and fictitious days in `--clock`, and
   the same goes for `--to`. The years and each count have the values that are written.
 - A description, a range of years or a count is refused only if it's wrong, and always if it is.
+- Each COUNT is taken once, in the order given. With none, so is each line that's read from standard
+  input and isn't blank. A count is either listed once, or gets one message on standard error.
 
 **Finding.**
 - Each time in the range that a count could mean gets exactly one line, and no other time does. A
@@ -83,23 +85,24 @@ These hold for every clock, count and range of years, in calls that return.
   a note, just when that clock doesn't count the day.
 - There's a note on rounding just when something was dropped from the time or from `to_count`, and
   its fraction is exactly what was dropped.
-- Nothing goes to standard output but the help, the header and these lines. Each count that's
-  accepted is listed once.
-- The exit code is 2 if a clock or the years are wrong, or if reading or writing reports a failure.
+- Nothing goes to standard output but the help, the header and these lines. The header and each
+  candidate's line do go there.
+- The exit code is 2 if an option is wrong, or if reading or writing reports a failure.
   Otherwise a run that lists counts exits with 1 if it refused one, and with 0 if it didn't.
 
-The proofs rely on the claims of Stet's own libraries, for big numbers, dates and text. They don't
-rule out a panic, or a call that never ends.
+The proofs rely on the claims of Stet's own libraries, for big numbers, dates and text. No index,
+conversion or arithmetic in this program's own code can panic, short of 2^63 lines of input. The
+proofs don't rule out its four calls of `panic`, a panic in a library, running out of memory, or a
+call that never ends.
 
 ## What's checked at run time
 A fraction is reduced by the library's greatest common divisor, which isn't proved. So every call
 checks that it divides evenly, and would panic before it printed a wrong amount.
 
 ## What's only tested
-- Splitting the command line into options, splitting standard input into counts, and that the
-  counts are listed in the order they were given.
-- That a finished line is handed to standard output. That's one call in `Line.write_to`: what it
-  writes is proved, but not that it's made.
+- Splitting the command line into options, and standard input into lines. Stet's libraries do both.
+- That the line which says a count has no candidate is handed to standard output. Its text, and when
+  it's made, are proved.
 - The header, the wording and line numbers of error messages, and that times and fractions are in
   their shortest forms.
 
@@ -107,3 +110,4 @@ test/reference.py compares standard output, standard error and the exit code wit
 on 600 random runs. It draws years up to 10^30 on both sides of zero, epochs that are far away or
 finer than a nanosecond, counts that are negative or refused, each way to write a number, and both
 ways to give counts. test/large.sh tries long lists and a count of 20,000 digits.
+test/lost_output.py checks the exit code when each kind of output can't be written.
