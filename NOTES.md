@@ -1,30 +1,31 @@
 # Notes
 
 ## Open questions
-- **Can a candidate lie before the epoch?** The spec doesn't say. A signed counter, or one that was
-  set to an earlier time, wraps backward, and a missed candidate is the worse mistake. So these are
-  listed, with the note "before the epoch".
-- **What is a fictitious day on another clock?** It has a count only on a clock that counts the same
-  day. On any other it gets no count, and isn't moved to a real day nearby.
-- **How many wraps has a negative count made?** They're counted from the count as it's written, so
-  -1 just before the epoch has 0 wraps. The same reading as 4294967295, or as a `to_count`, has -1.
-  The alternative is to count returns to zero for both. The dates are the same either way.
-- **Is a restated count flagged if rounding takes it back to a fictitious day?** That can happen
-  when the other clock's tick runs past midnight. It isn't flagged, since the flag is about the time
-  that's shown, which is real. The alternative is a note of its own.
-- **Should a power's size be limited?** Only its exponent is. A base of 10,000 digits to the power
-  9999 takes about 250 MB, so a far longer one could use up the memory and end the run.
+- **Does a refused line's entry have to fall on a tick?** The ticket says that nothing is known of
+  it, and that its neighbors may be two gaps apart. So it needn't: with one tick a second and a gap
+  of 3/2, they may be 3 seconds apart, and not just 2. That keeps more candidates, and a missed one
+  is the worse mistake.
 
 ## Rules that must always hold
-1. Every time in my range of years that a count could mean is listed, and no other.
+1. Without `--log`, every time in my range of years that a count could mean is listed, and no other.
 2. No candidate is favored. Each is listed once, oldest first.
 3. Arithmetic is exact, however large the numbers are.
 4. If a time or a count was rounded, I'm told by exactly how much.
 5. A count that lands on a day that never existed is flagged, and no other count is.
 6. Counts on either side of such a day come out on the right real date.
 7. A restated count is what the other clock's counter showed at that moment.
+8. With `--log`, a candidate is listed just when some reading of the whole log uses it. None that
+   fits what I said is lost, and no reading is favored.
+9. Without `--log` and `--max-gap`, every answer is what it was before they were added.
 
 ## Other rules
+- A candidate may lie before the epoch. It's listed, with the note "before the epoch".
+- A fictitious day has a count only on a clock that counts the same day. On any other it gets no
+  count, and isn't moved to a real day nearby.
+- A negative count's wraps are counted from the count as it's written, so -1 just before the epoch
+  has 0 wraps. The same moment as 4294967295, or as a `to_count`, has -1.
+- A restated count isn't flagged if rounding takes it back to the other clock's fictitious day. The
+  flag is about the time that's shown, which is real.
 - A count is refused if it, or its negative, is at least the wrap value. The counter couldn't have
   held it, so the count or the description is probably wrong.
 - A count with a decimal point is refused. For parts of a tick, describe a faster clock.
@@ -39,7 +40,24 @@
 - An epoch may be on a fictitious day, if that day is listed.
 - A date's year has at least four digits. In `--years`, 70 means the year 70, and a single year is
   a range of one.
-- A power's exponent is at most 9999. A larger number has to be written in full. 0^0 is 1.
+- A power's exponent is at most 9999. A larger number has to be written in full. 0^0 is 1. Its base
+  has no limit, so a very long one can use up the memory and end the run.
 - An option or a clock's field can't be given twice.
 - On standard input, blank lines, spaces around a count and a UTF-8 byte-order mark at the start are
   ignored. A line ends with LF or CR LF, and counts with only a CR between them are refused.
+
+## Other rules for a log
+- Candidates that are ruled out cost no time, so 100,000 entries take seconds.
+- Line numbers count blank lines too. A line of only spaces and tabs is blank, and takes up no gap.
+- Every tab starts a field. So a line that begins with one has no count, and a line with three has
+  too many fields, even if the last is empty. Both are refused.
+- A name loses only the spaces around it. A CR or a form feed around a COUNT or a KNOWN is ignored
+  too, as it is around a count without `--log`.
+- A KNOWN of `..` alone, or with spaces next to its `..`, is malformed.
+- A KNOWN that holds none of its entry's candidates isn't refused. The log then has no reading, as
+  it does if an entry has no candidate in the years.
+- Nothing on a refused line is used, even a KNOWN that's well written. Refused lines before the
+  first entry or after the last rule nothing out.
+- SECONDS is positive, as a rate is, so `--max-gap 0` is a mistake.
+- No entry is listed until the whole log has been read. The message that it has no reading comes
+  after those for refused lines.
