@@ -23,6 +23,11 @@ pub spec fn Instant.precedes(self, other: Instant) -> Bool {
   @date.precedes(other.date) or (@date == other.date and @seconds.excess_over(other.seconds) < 0)
 }
 
+pub fn Instant.is_before(self, other: Instant) -> Bool {
+  if @date != other.date { return @date.is_before(other.date) }
+  @seconds.sub(other.seconds).numerator.sign() < 0
+}
+
 // The same date and time of day, even if the two fractions have different denominators.
 pub spec fn Instant.coincides(self, other: Instant) -> Bool {
   @date == other.date and @seconds.excess_over(other.seconds) == 0

@@ -7,6 +7,7 @@ import ./clocks { Instant, LegacyClock, Rate }
 import ./dates { Date }
 import ./descriptions
 import ./exact { Fraction, Positive }
+import ./periods { End, Period }
 import ./search { Years }
 import ./spelling
 
@@ -292,4 +293,34 @@ pub fn read_count(text: Str, clock: LegacyClock) -> Integer {
   }
 
   count
+}
+
+// Reads an instant on a day that the calendar counts.
+fn read_period_end(text: Str, calendar: Calendar) -> Instant {
+  instant = read_instant(text)
+    else fail mistake("'{text}' isn't written like 1970-01-01 or 1970-01-01T12:30:00.5")
+  if not calendar.has(instant.date) {
+    fail mistake("the day {instant.date} never existed, and isn't listed as fictitious")
+  }
+
+  instant
+}
+
+fn read_last(text: Str, calendar: Calendar) -> End {
+  instant = read_period_end(text, calendar)
+  if text.has('T') { :instant(instant) } else { :day(instant.date) }
+}
+
+// Reads FIRST..LAST, where one end may be left out, or a lone value that's both ends.
+pub fn read_period(text: Str, calendar: Calendar) -> Period {
+  (first_text, rest) = text.cut_text("..")
+  last_text = rest else first_text
+  if first_text.is_empty() and last_text.is_empty() { fail mistake("'{text}' has no date") }
+  first: Instant? = if first_text.is_empty() { none } else { read_period_end(first_text, calendar) }
+  last: End? = if last_text.is_empty() { none } else { read_last(last_text, calendar) }
+  if first is some(start) and last is some(end) and end.is_before(start) {
+    fail mistake("{first_text} is after {last_text}")
+  }
+
+  Period { first, last }
 }

@@ -120,3 +120,39 @@ test "a damaged description is read or refused, without a panic" (position: u8, 
   at = Int(position) % good.size
   _ = clock_mistake("{good[..at]}{damage}{good[at + 1..]}")
 }
+
+fn period_mistake(text: Str) -> Text {
+  _ = read_period(text, Calendar([read_fictitious_day("1900-02-29")])) catch e { return e.message }
+  ""
+}
+
+test "a period that's malformed is refused" {
+  expect period_mistake("..") == "'..' has no date"
+  (text, end) = each(
+    ("1999", "1999"),
+    ("1999-01-01..2000", "2000"),
+    ("1999-01-01...2000-01-01", ".2000-01-01"),
+    ("1999-01-01 ..2000-01-01", "1999-01-01 "),
+    ("..1999-01-01..", "1999-01-01.."),
+    ("1999-01-01T24:00:00..", "1999-01-01T24:00:00"),
+  )
+  expect period_mistake(text) == "'{end}' isn't written like 1970-01-01 or 1970-01-01T12:30:00.5"
+}
+
+test "a period's ends have to be days that the clock counts" {
+  expect period_mistake("1900-02-29") == ""
+  expect period_mistake(each("1900-02-30", "1900-02-30..", "1900-01-01..1900-02-30T01:00:00"))
+    == "the day 1900-02-30 never existed, and isn't listed as fictitious"
+}
+
+test "a period is reversed only if it begins after all of its last end" {
+  expect period_mistake("1900-02-28T23:59:59.9..1900-02-28") == ""
+  expect period_mistake("1900-02-28T01:00:00.50..1900-02-28T01:00:00.5") == ""
+  (first, last) = each(
+    ("1900-02-29", "1900-02-28"),
+    ("1900-03-01", "1900-02-29T23:59:59"),
+    ("1900-02-28T00:00:00.0000000001", "1900-02-28T00:00:00"),
+    ("-0001-01-01", "-0002-01-01"),
+  )
+  expect period_mistake("{first}..{last}") == "{first} is after {last}"
+}
