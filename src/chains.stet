@@ -5,6 +5,8 @@ import big { Integer }
 // Both ends are included. It's empty if `last` is less than `first`.
 pub data Range { first: Integer, last: Integer }
 
+pub spec fn Range.has(self, number: Int) -> Bool { @first.value() <= number <= @last.value() }
+
 pub fn Range.is_empty(self) -> Bool { @first.compare(@last) > 0 }
 
 pub fn Range.size(self) -> Integer {

@@ -3,6 +3,7 @@ part proofs/search
 
 import big { Integer }
 import ./calendars
+import ./chains { Range }
 import ./clocks { Instant, LegacyClock }
 import ./dates { Date }
 import ./exact
@@ -34,16 +35,15 @@ pub proof fn wraps_follow_time(clock: LegacyClock, count: Integer, a: Candidate,
   }
 }
 
-// The ticks from `first_tick` up to `end_tick` are the ones that fall in the years.
+// `ticks` are the ones that fall in the years.
 pub type Search {
   pub readonly clock: LegacyClock,
   pub readonly years: Years,
-  first_tick: Integer,
-  end_tick: Integer,
+  pub readonly ticks: Range,
 }
   claim every ticks: Integer, instant: Instant {
     if @clock.reaches(ticks.value(), instant) {
-      @years.include(instant) == (@first_tick.value() <= ticks.value() < @end_tick.value())
+      @years.include(instant) == @ticks.has(ticks.value())
     }
   }
 
@@ -55,9 +55,9 @@ pub spec fn Search.admits(self, count: Integer, candidate: Candidate) -> Bool {
 pub fn Search.new(clock: LegacyClock, years: Years) -> Search {
   claim result.clock == clock and result.years == years
 
-  first_tick = first_tick_from(clock, years.first)
-  end_tick = first_tick_from(clock, years.last.add_int(1))
-  Search { clock, years, first_tick, end_tick }
+  first = first_tick_from(clock, years.first)
+  last = first_tick_from(clock, years.last.add_int(1)).sub_int(1)
+  Search { clock, years, ticks: Range { first, last } }
 }
 
 fn first_tick_from(clock: LegacyClock, year: Integer) -> Integer {
@@ -86,14 +86,17 @@ fn first_tick_from(clock: LegacyClock, year: Integer) -> Integer {
 pub type Candidates {
   pub readonly clock: read LegacyClock,
   pub readonly count: Integer,
-  next_wraps: Integer,
-  end_wraps: Integer,
+  wraps: Range,
 }
-  claim if @clock.wrap is none { 0 <= @next_wraps.value() and @end_wraps.value() <= 1 }
+  claim if @clock.wrap is none { 0 <= @wraps.first.value() and @wraps.last.value() <= 0 }
 
 // Whether the candidate with this many wraps is still to come.
-pub spec fn Candidates.will_give(self, wraps: Integer) -> Bool {
-  @next_wraps.value() <= wraps.value() < @end_wraps.value()
+pub spec fn Candidates.will_give(self, wraps: Integer) -> Bool { @wraps.has(wraps.value()) }
+
+pub fn Candidates.new(clock: LegacyClock, count: Integer, take wraps: Range) -> Candidates {
+  proved require if clock.wrap is none { 0 <= wraps.first.value() and wraps.last.value() <= 0 }
+
+  Candidates { clock, count, wraps }
 }
 
 pub fn Search.candidates(self, count: Integer) -> Candidates {
@@ -106,24 +109,20 @@ pub fn Search.candidates(self, count: Integer) -> Candidates {
 
   claim result.clock == @clock and result.count == count
 
-  (next_wraps, end_wraps) = if @clock.wrap is some(wrap) {
-    (wraps_to_reach(@first_tick, count, wrap), wraps_to_reach(@end_tick, count, wrap))
-  } else {
-    is_in_range = @first_tick.compare(count) <= 0 and count.compare(@end_tick) < 0
-    (Integer.from_int(0), Integer.from_int(if is_in_range { 1 } else { 0 }))
-  }
-
-  Candidates { clock: @clock, count, next_wraps, end_wraps }
+  Candidates(@clock, count, wraps_into(@clock, count, @ticks))
 }
 
-// The fewest wraps that bring the count to at least `ticks`.
-fn wraps_to_reach(ticks: Integer, count: Integer, wrap: exact.Positive) -> Integer {
-  claim every wraps: Integer {
-    (wraps.value() >= result.value())
-      == (count.value() + wraps.value() * wrap.value() >= ticks.value())
+// The numbers of wraps that bring the count into a range of ticks.
+pub fn wraps_into(clock: LegacyClock, count: Integer, ticks: Range) -> Range {
+  if clock.wrap is some(wrap) {
+    Range {
+      first: exact.divide_rounding_up(ticks.first.sub(count), wrap),
+      last: exact.divide(ticks.last.sub(count), wrap).quotient,
+    }
+  } else {
+    is_in_range = ticks.first.compare(count) <= 0 and count.compare(ticks.last) <= 0
+    Range { first: Integer.from_int(0), last: Integer.from_int(if is_in_range { 0 } else { -1 }) }
   }
-
-  exact.divide_rounding_up(ticks.sub(count), wrap)
 }
 
 pub Candidates is Iterator {
@@ -157,9 +156,9 @@ pub Candidates is Iterator {
       if result is some(candidate) { wraps_follow_time(@clock, @count, candidate, later) }
     }
 
-    if @next_wraps.compare(@end_wraps) >= 0 { return none }
-    following = @next_wraps.add_int(1)
-    wraps = replace(edit @next_wraps, following)
+    if @wraps.is_empty() { return none }
+    following = @wraps.first.add_int(1)
+    wraps = replace(edit @wraps.first, following)
     ticks = if @clock.wrap is some(wrap) { @count.add(wraps.mul(wrap)) } else { @count }
     Candidate { wraps, ticks, instant: @clock.instant_at(ticks) }
   }

@@ -27,6 +27,16 @@ test "a fictitious day belongs to the year that's written on it" {
   expect found(days, 1899, 1899, 2) == "" and found(days, 1900, 1900, 2) == "0:1900-01-00"
 }
 
+test "the wraps into a range are those that reach it, at either end too" {
+  (count, first, last, wrap) = (each(-2..=2), each(-4..=4), each(-4..=4), each(none, 1, 3))
+  source = clock(date(1970, 1, 1), (1, 1), wrap)
+  wraps = wraps_into(source, whole(count), Range { first: whole(first), last: whole(last) })
+  for n in -9..=9 {
+    is_given = wraps.first.compare(whole(n)) <= 0 and whole(n).compare(wraps.last) <= 0
+    expect is_given == ((wrap is not none or n == 0) and first <= count + n * (wrap else 0) <= last)
+  }
+}
+
 type NearbyYear = Int where 1899 <= it <= 1901
 type Few = Int where 1 <= it <= 3
 type Small = Int where 1 <= it <= 40
