@@ -5,7 +5,9 @@ import cli
 import io
 import system
 import ./descriptions
+import ./logs
 import ./notation { Mistake }
+import ./readings { Limits }
 import ./report { Report }
 import ./search { Search }
 import ./spelling
@@ -19,10 +21,23 @@ import ./spelling
 // rate        ticks per second, as a whole number or a fraction
 // wrap        the value at which the counter goes back to zero, or none
 // fictitious  days that it counted but that never existed, if any, with commas between them
+//
+// With --log, each line of standard input is an entry, in the order that they happened. It has a
+// COUNT, and may have a NAME and then a KNOWN, with tabs between them. KNOWN is FIRST..LAST, with
+// both ends included and written as an epoch is. One end may be left out, a lone value is both, and
+// a LAST with no time includes its whole day. A candidate is listed just when some reading of the
+// whole log uses it. The columns entry and candidates give the name, or else the line number, and
+// how many are listed for it. A line that's refused still stands for an entry, and the exit code is
+// 1. If there's no reading, it's 3, and a message gives the first line that rules them all out.
+//
+// For example, this settles both GPS weeks, since the second is known to be in 1999:
+//   printf '1010\tfirst\n16\tlast\t1999-01-01..1999-12-31\n' | epochs --log \
+//   --clock 'epoch=1980-01-06 rate=1/604800 wrap=1024' --years 1980..2030
 data Options {
   clock: Text,  // the clock that made the counts
   years: Text,  // the plausible years, with both ends included
   to: Text?,    // another clock, to restate each candidate on
+  log: Bool,    // read a log, and list the candidates that fit all of it
   counts: List<Text>,
 }
 
@@ -32,6 +47,7 @@ Options is cli.Cli {
 
 const refused_count_code: u8 = 1
 const failure_code: u8 = 2
+const no_reading_code: u8 = 3
 
 fn complain(exit_code: u8, message: Str) -> u8 {
   io.report(exit_code, "epochs: {system.unquoted_line(message)}")
@@ -122,6 +138,27 @@ fn list_counts(report: Report, arguments: [Text], write: fn([u8]) fails io.Error
   exit_code
 }
 
+// Lists the candidates that some reading of the log uses, and returns the exit code.
+fn list_log(report: Report, lines: [List<u8>], write: fn([u8]) fails io.Error) -> u8 {
+  log = logs.read(lines, report.search.clock)
+  for refusal in log.refusals {
+    _ = complain(refused_count_code, "line {refusal.line_number}: {refusal.message}")
+  }
+
+  wraps = Limits { search: report.search, max_gap: none }.resolve(log.entries) catch e {
+    return complain(no_reading_code, "line {e.line_number}: no reading fits the log up to here")
+  }
+
+  for at, entry in log.entries { report.write_entry(entry, wraps[at], write) }
+  if log.refusals.is_empty() { 0 } else { refused_count_code }
+}
+
+fn read_lines() -> List<List<u8>> {
+  var lines = List<List<u8>>()
+  io.each_stdin_line(line => lines.push(line))
+  lines
+}
+
 fn run(options: Options) -> u8 {
   // Only a wrong option stops the command with a Mistake.
   claim (fails Mistake { .. }) == not options.are_valid()
@@ -150,14 +187,22 @@ fn run(options: Options) -> u8 {
     io.with_stdout never failed and io.each_stdin_line never failed
   }
 
+  if options.log and options.counts.size > 0 {
+    fail Mistake { message: "--log reads standard input, so it takes no COUNT" }
+  }
+
   clock = notation.read_clock(options.clock) catch e { fail in_option("--clock", e) }
   years = notation.read_years(options.years) catch e { fail in_option("--years", e) }
   target = options.to.map(text => notation.read_clock(text)) catch e { fail in_option("--to", e) }
-  report = Report { search: Search(clock, years), target }
+  report = Report { search: Search(clock, years), target, is_log: options.log }
   var exit_code: u8 = 0
   io.with_stdout(write => {
     report.write_header(write)
-    exit_code = list_counts(report, options.counts, write)
+    exit_code = if options.log {
+      list_log(report, read_lines(), write)
+    } else {
+      list_counts(report, options.counts, write)
+    }
   })
 
   exit_code
@@ -174,11 +219,13 @@ fn explain_usage(reason: cli.Error) -> u8 {
 claim never uses Stdout except [io.with_stdout, cli.read, cli.report]
 
 claim never uses report.Line.write_to except [Report.write_candidate, Report.write_no_candidate]
-claim never uses Report.write_candidate except [Report.write_count]
+claim never uses Report.write_candidate except [Report.write_count, Report.write_entry]
 claim never uses Report.write_no_candidate except [Report.write_count]
 claim never uses Report.write_count except [list_count]
 claim never uses list_count except [list_counts]
 claim never uses list_counts except [run]
+claim never uses Report.write_entry except [list_log]
+claim never uses list_log except [run]
 claim never uses Report.write_header except [run]
 
 claim before Stdout.write(data) inside Report.write_header, report.Line.write_to {
@@ -186,13 +233,14 @@ claim before Stdout.write(data) inside Report.write_header, report.Line.write_to
 }
 
 // Each candidate's line is handed to standard output before the next one is looked for.
-claim before search.Candidates.next inside Report.write_count {
+claim before search.Candidates.next inside Report.write_count, Report.write_entry {
   Stdout.write.calls.size == Report.write_candidate.calls.size
 }
 
 // Nothing else takes counts from standard input, or ends the command before they're all listed.
 claim never uses Stdin except [io.each_stdin_line]
-claim never uses io.each_stdin_line except [list_counts]
+claim never uses io.each_stdin_line except [list_counts, read_lines]
+claim never uses read_lines except [run]
 claim never uses Exit except [cli.read]
 
 fn main() -> u8 {

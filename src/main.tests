@@ -80,3 +80,53 @@ test "a reader that goes away ends the tool with 141" with scenarios {
     expect process.wait_for_exit(1m) == 141
   })
 }
+
+const gps_log = "{gps_weeks} --years 1980..2030 --log"
+const log_header = "entry\tcandidates\t{header}"
+
+test "a log's order rules out some candidates, and the rest are all listed" with scenarios {
+  stdout = """
+    {log_header}survey A\t2\t1000\t0\t1999-03-07T00:00:00\t-
+    survey A\t2\t1000\t1\t2018-10-21T00:00:00\t-
+    3\t2\t20\t1\t2000-01-09T00:00:00\t-
+    3\t2\t20\t2\t2019-08-25T00:00:00\t-
+    4\t2\t20\t1\t2000-01-09T00:00:00\t-
+    4\t2\t20\t2\t2019-08-25T00:00:00\t-
+    survey B\t2\t300\t1\t2005-05-22T00:00:00\t-
+    survey B\t2\t300\t2\t2025-01-05T00:00:00\t-
+
+    """
+  with_tool(() => {
+    expect run_command(gps_log, input: "1000\tsurvey A\n\n20\n20\t\t\n300\t survey B \n")
+      == CommandResult { stdout }
+  })
+}
+
+test "a log with nothing to list still has its header" with scenarios {
+  with_tool(() => {
+    expect run_command(gps_log, input: each("", "\n \t\n")) == CommandResult { stdout: log_header }
+    stderr = "epochs: line 1: 'x' isn't a whole number\n"
+    expect run_command(gps_log, input: "x\n")
+      == CommandResult { exit_code: 1, stdout: log_header, stderr }
+  })
+}
+
+test "a log with no reading lists nothing, and every refused line is reported" with scenarios {
+  stderr = """
+    epochs: line 2: 'x' isn't a whole number
+    epochs: line 7: there are more than three fields
+    epochs: line 5: no reading fits the log up to here
+
+    """
+  with_tool(() => {
+    input = "100\ta\t2001-07-22\nx\tb\n\n50\tc\n40\td\n30\te\n1\t\t\t\n"
+    expect run_command(gps_log, input) == CommandResult { exit_code: 3, stdout: log_header, stderr }
+  })
+}
+
+test "a log can't be given as arguments" with scenarios {
+  with_tool(() => {
+    expect run_command("{gps_log} 100")
+      == refusal("--log reads standard input, so it takes no COUNT")
+  })
+}

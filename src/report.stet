@@ -1,18 +1,21 @@
 // Writes candidates as lines of tab-separated columns.
 import big { Integer }
+import ./chains { Range }
 import ./clocks { Instant, LegacyClock }
 import ./exact { Fraction, Rounded }
+import ./logs { Entry }
 import ./restate
-import ./search { Candidate, Search }
+import ./search { Candidate, Candidates, Search }
 import ./spelling
 
 const nanoseconds_per_second = 1_000_000_000
 
 // `target` is the clock to restate the candidates on, if there is one.
-pub data Report { search: Search, target: LegacyClock? }
+pub data Report { search: Search, target: LegacyClock?, is_log: Bool = false }
 
 fn Report.header(self) -> Text {
-  "count\twraps\ttime{if @target is none { "" } else { "\tto_count\tto_wraps" }}\tnotes\n"
+  entry = if @is_log { "entry\tcandidates\t" } else { "" }
+  "{entry}count\twraps\ttime{if @target is none { "" } else { "\tto_count\tto_wraps" }}\tnotes\n"
 }
 
 pub fn Report.write_header<E>(self, write: fn([u8]) fails E) {
@@ -101,19 +104,20 @@ fn Note.text(self) -> Text {
 }
 
 // A line, or a part of one. The notes come last. A column that has nothing to say holds a dash.
-type Line { columns: List<Text>, notes: List<Note> = [] }
+// Columns are bytes, since an entry's name needn't be UTF-8.
+type Line { columns: List<List<u8>>, notes: List<Note> = [] }
 
 fn Line.append(edit self, take more: Line) {
   @columns.append(more.columns)
   @notes.append(more.notes)
 }
 
-fn Line.text(self) -> Text {
+fn Line.text(self) -> List<u8> {
   spec notes = if @notes.is_empty() { "-" } else { @notes.map(note => note.text()).join("; ") }
   claim result == @columns.join("\t") + "\t" + notes + "\n"
 
   last = if @notes.is_empty() { "-" } else { @notes.map(note => note.text()).join("; ") }
-  "{@columns.join("\t")}\t{last}\n"
+  concat([@columns.join("\t"), "\t", last, "\n"])
 }
 
 // Whether the amount is just what rounding `numerator / denominator` down takes off it.
@@ -150,11 +154,11 @@ fn time_part(candidate: Candidate) -> Line {
   if not instant.date.is_real() { notes.push(:fictitious_day) }
   if candidate.ticks.sign() < 0 { notes.push(:before_the_epoch) }
   if not time.dropped.numerator.is_zero() { notes.push(:time_rounded(time.dropped)) }
-  Line { columns: ["{candidate.wraps}", "{date_text}T{time_text}"], notes }
+  Line { columns: ["{candidate.wraps}".bytes, "{date_text}T{time_text}".bytes], notes }
 }
 
 // Whether the columns are what the counter shows after this many ticks, and how often it wrapped.
-spec fn is_reading(columns: [Text], clock: LegacyClock, ticks: Int) -> Bool {
+spec fn is_reading(columns: [List<u8>], clock: LegacyClock, ticks: Int) -> Bool {
   (count, wraps) = match clock.wrap {
     some(wrap) => (ticks.floor_mod(wrap.value()), ticks.floor_div(wrap.value()))
     none => (ticks, 0)
@@ -195,12 +199,13 @@ fn reading_part(target: LegacyClock, instant: Instant) -> Line {
 
   dropped = reading.ticks.dropped
   Line {
-    columns: ["{reading.count}", "{reading.wraps}"],
+    columns: ["{reading.count}".bytes, "{reading.wraps}".bytes],
     notes: if dropped.numerator.is_zero() { [] } else { [:count_rounded(dropped)] },
   }
 }
 
-fn Report.candidate_line(self, label: Str, candidate: Candidate) -> Line {
+// `label` is all that comes before the column `wraps`.
+fn Report.candidate_line(self, label: [u8], candidate: Candidate) -> Line {
   spec time = time_part(candidate)
   claim result.columns.size > 0 and result.columns[0] == label
   claim if @target is some(target) {
@@ -221,7 +226,7 @@ fn Report.line_without_candidate(self, label: Str) -> Line {
   claim result.columns == [label, "-", "-"] + if @target is none { [] } else { ["-", "-"] }
   claim result.notes == [:no_candidate]
 
-  var line = Line { columns: [label, "-", "-"], notes: [:no_candidate] }
+  var line = Line { columns: [label.bytes, "-", "-"], notes: [:no_candidate] }
   if @target is not none { line.columns += ["-", "-"] }
   line
 }
@@ -234,7 +239,7 @@ fn Line.write_to<E>(self, write: fn([u8]) fails E) {
   write(@text())
 }
 
-fn Report.write_candidate<E>(self, label: Str, candidate: Candidate, write: fn([u8]) fails E) {
+fn Report.write_candidate<E>(self, label: [u8], candidate: Candidate, write: fn([u8]) fails E) {
   claim before Line.write_to(line, _) {
     Report.candidate_line(self, label, candidate) returned line
   }
@@ -334,4 +339,22 @@ pub fn Report.write_count<E>(self, label: Str, count: Integer, write: fn([u8]) f
   }
 
   if not has_candidate { @write_no_candidate(label, write) }
+}
+
+// The columns `entry`, `candidates` and `count`.
+fn entry_label(entry: Entry, wraps: Range) -> List<u8> {
+  rest = "\t{wraps.size()}\t{entry.fields.label}"
+  if entry.fields.name.is_empty() {
+    concat(["{entry.line_number}", rest])
+  } else {
+    concat([entry.fields.name, rest])
+  }
+}
+
+// Writes a line for each of the entry's candidates that has one of these numbers of wraps.
+pub fn Report.write_entry<E>(self, entry: Entry, wraps: Range, write: fn([u8]) fails E) {
+  label = entry_label(entry, wraps)
+  for candidate in Candidates(@search.clock, entry.fields.count, wraps) {
+    @write_candidate(label, candidate, write)
+  }
 }

@@ -14,6 +14,11 @@ count|wraps|time|notes
 END
 diff expected out
 
+# An entry's name is printed byte for byte, even if it isn't UTF-8.
+printf '5\t \377\033 \351 \r\n' \
+  | "$PROGRAM" --clock 'epoch=1970-01-01 rate=1 wrap=none' --years 1970 --log | tail -n +2 > out
+printf '\377\033 \351\t1\t5\t0\t1970-01-01T00:00:05\t-\n' | cmp - out
+
 # A list that's too long ever to finish still starts at once.
 "$PROGRAM" --clock 'epoch=1970-01-01 rate=10^9 wrap=2' --years 1970..9999 1 | head -n 3 > out
 tr '|' '\t' > expected <<END
@@ -32,6 +37,12 @@ grep -q 'the list is incomplete' err
 # Nor does one whose counts couldn't be read.
 code=0
 "$PROGRAM" --clock 'epoch=1970-01-01 rate=1 wrap=none' --years 1970 < . > out 2> err || code=$?
+test "$code" = 2
+grep -q 'the list is incomplete' err
+
+# A log that couldn't be read isn't taken for an empty one.
+code=0
+"$PROGRAM" --clock 'epoch=1970-01-01 rate=1 wrap=none' --years 1970 --log < . > out 2> err || code=$?
 test "$code" = 2
 grep -q 'the list is incomplete' err
 
