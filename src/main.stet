@@ -5,6 +5,7 @@ import cli
 import io
 import system
 import ./descriptions
+import ./exact { Fraction }
 import ./logs
 import ./notation { Mistake }
 import ./readings { Limits }
@@ -22,27 +23,38 @@ import ./spelling
 // wrap        the value at which the counter goes back to zero, or none
 // fictitious  days that it counted but that never existed, if any, with commas between them
 //
-// With --log, each line of standard input is an entry, in the order that they happened. It has a
-// COUNT, and may have a NAME and then a KNOWN, with tabs between them. KNOWN is FIRST..LAST, with
-// both ends included and written as an epoch is. One end may be left out, a lone value is both, and
-// a LAST with no time includes its whole day. A candidate is listed just when some reading of the
-// whole log uses it. The columns entry and candidates give the name, or else the line number, and
-// how many are listed for it. A line that's refused still stands for an entry, and the exit code is
-// 1. If there's no reading, it's 3, and a message gives the first line that rules them all out.
+// With --log, each line of standard input that isn't blank is an entry, in the order that they
+// happened. It has a COUNT, and may have a NAME and then a KNOWN, with tabs between them. KNOWN is
+// FIRST..LAST, with both ends included and written as an epoch is, even on a fictitious day. One
+// end may be left out, a lone value is both, and a LAST with no time includes its whole day.
+//
+// A reading takes one candidate for each entry, within the years and its KNOWN, no earlier than the
+// one before, and no more than --max-gap after it. A fictitious day is 24 hours of a gap. Just the
+// candidates that some reading uses are listed, after two more columns: entry, the name or else the
+// line number, and candidates, how many it has.
+//
+// A line that's refused makes the exit code 1. It still stands for an entry, so those around it may
+// be two gaps apart. If there's no reading, only the header is printed, the exit code is 3, and a
+// message gives the first line at which none is left.
 //
 // For example, this settles both GPS weeks, since the second is known to be in 1999:
 //   printf '1010\tfirst\n16\tlast\t1999-01-01..1999-12-31\n' | epochs --log \
 //   --clock 'epoch=1980-01-06 rate=1/604800 wrap=1024' --years 1980..2030
 data Options {
-  clock: Text,  // the clock that made the counts
-  years: Text,  // the plausible years, with both ends included
-  to: Text?,    // another clock, to restate each candidate on
-  log: Bool,    // read a log, and list the candidates that fit all of it
+  clock: Text,     // the clock that made the counts
+  years: Text,     // the plausible years, with both ends included
+  to: Text?,       // another clock, to restate each candidate on
+  log: Bool,       // read a log, and list the candidates that fit all of it
+  max_gap: Text?,  // the most time from one entry until the next, written as a rate is
   counts: List<Text>,
 }
 
 Options is cli.Cli {
-  clock as "--clock CLOCK", years as "--years FIRST..LAST", to as "--to CLOCK", counts as "COUNT"
+  clock as "--clock CLOCK",
+  years as "--years FIRST..LAST",
+  to as "--to CLOCK",
+  max_gap as "--max-gap SECONDS",
+  counts as "COUNT"
 }
 
 const refused_count_code: u8 = 1
@@ -139,13 +151,18 @@ fn list_counts(report: Report, arguments: [Text], write: fn([u8]) fails io.Error
 }
 
 // Lists the candidates that some reading of the log uses, and returns the exit code.
-fn list_log(report: Report, lines: [List<u8>], write: fn([u8]) fails io.Error) -> u8 {
+fn list_log(
+  report: Report,
+  max_gap: Fraction?,
+  lines: [List<u8>],
+  write: fn([u8]) fails io.Error,
+) -> u8 {
   log = logs.read(lines, report.search.clock)
   for refusal in log.refusals {
     _ = complain(refused_count_code, "line {refusal.line_number}: {refusal.message}")
   }
 
-  wraps = Limits { search: report.search, max_gap: none }.resolve(log.entries) catch e {
+  wraps = Limits { search: report.search, max_gap }.resolve(log.entries) catch e {
     return complain(no_reading_code, "line {e.line_number}: no reading fits the log up to here")
   }
 
@@ -191,15 +208,23 @@ fn run(options: Options) -> u8 {
     fail Mistake { message: "--log reads standard input, so it takes no COUNT" }
   }
 
+  if options.max_gap is not none and not options.log {
+    fail Mistake { message: "--max-gap needs --log" }
+  }
+
   clock = notation.read_clock(options.clock) catch e { fail in_option("--clock", e) }
   years = notation.read_years(options.years) catch e { fail in_option("--years", e) }
   target = options.to.map(text => notation.read_clock(text)) catch e { fail in_option("--to", e) }
+  max_gap = options.max_gap.map(text => notation.read_gap(text)) catch e {
+    fail in_option("--max-gap", e)
+  }
+
   report = Report { search: Search(clock, years), target, is_log: options.log }
   var exit_code: u8 = 0
   io.with_stdout(write => {
     report.write_header(write)
     exit_code = if options.log {
-      list_log(report, read_lines(), write)
+      list_log(report, max_gap, read_lines(), write)
     } else {
       list_counts(report, options.counts, write)
     }

@@ -130,3 +130,85 @@ test "a log can't be given as arguments" with scenarios {
       == refusal("--log reads standard input, so it takes no COUNT")
   })
 }
+
+test "one known month and a gap settle a whole log" with scenarios {
+  command = "--clock 'epoch=1998-01-01 rate=1000 wrap=2^32' --years 1998..2001 --log"
+  input = """
+    4000000000\tstart
+    4294000000\tdisk full
+    100000000\tmemo\t1999-03-01..1999-03-31
+    704800000\tstop
+
+    """
+  stdout = """
+    {log_header}start\t1\t4000000000\t8\t1999-03-20T23:28:58.368\t-
+    disk full\t1\t4294000000\t8\t1999-03-24T09:08:58.368\t-
+    memo\t1\t100000000\t9\t1999-03-25T13:11:45.664\t-
+    stop\t1\t704800000\t9\t1999-04-01T13:11:45.664\t-
+
+    """
+  with_tool(() => {
+    expect run_command("{command} --max-gap 604800", input) == CommandResult { stdout }
+  })
+}
+
+test "a log may cross a fictitious day, and be restated on another clock" with scenarios {
+  command = "--clock 'epoch=1899-12-31 rate=1/86400 wrap=256 fictitious=1900-02-29'"
+    + " --to 'epoch=1970-01-01 rate=1 wrap=none' --years 1900..1903 --log --max-gap 86400"
+  input = "59\tbefore\t1900-01-01..\n60\tleap\t..1900-02-29\n61\tafter\n"
+  stdout = """
+    entry\tcandidates\tcount\twraps\ttime\tto_count\tto_wraps\tnotes
+    before\t1\t59\t0\t1900-02-28T00:00:00\t-2203977600\t0\t-
+    leap\t1\t60\t0\t1900-02-29T00:00:00\t-\t-\tfictitious day; the other clock has no such day
+    after\t1\t61\t0\t1900-03-01T00:00:00\t-2203891200\t0\t-
+
+    """
+  with_tool(() => {
+    expect run_command(command, input) == CommandResult { stdout }
+  })
+}
+
+test "the entries around two refused lines may be three gaps apart" with scenarios {
+  input = "1010\tfirst\n10?0\ttorn\n5\tmisdated\t1999-02-30\n16\tlast\t1999-12-12\n"
+  stdout = """
+    {log_header}first\t1\t1010\t0\t1999-05-16T00:00:00\t-
+    last\t1\t16\t1\t1999-12-12T00:00:00\t-
+
+    """
+  stderr = """
+    epochs: line 2: '10?0' isn't a whole number
+    epochs: line 3: the day 1999-02-30 never existed, and isn't listed as fictitious
+
+    """
+  with_tool(() => {
+    expect run_command("{gps_log} --max-gap 6048000", input)
+      == CommandResult { exit_code: 1, stdout, stderr }
+    expect run_command("{gps_log} --max-gap 6047999", input).exit_code == 3
+  })
+}
+
+test "the last entry settles billions of candidates for those before it" with scenarios {
+  command = "--clock 'epoch=1971-01-01 rate=3000000 wrap=2^16' --years 1971..2070 --log"
+  input = "60000\n0x10\n50000\tshutter\t2020-06-01T12:00:00..2020-06-01T12:00:00.03\n"
+  note = "time rounded down by"
+  stdout = """
+    {log_header}1\t1\t60000\t71387182616\t2020-06-01T11:59:59.994058666\t{note} 2/3 ns
+    2\t1\t0x10\t71387182617\t2020-06-01T11:59:59.995909333\t{note} 1/3 ns
+    shutter\t1\t50000\t71387182617\t2020-06-01T12:00:00.012570666\t{note} 2/3 ns
+
+    """
+  with_tool(() => {
+    expect run_command("{command} --max-gap 1/50", input) == CommandResult { stdout }
+  })
+}
+
+test "a gap needs a log, and is written as a rate is" with scenarios {
+  seconds = each("0", "-1", "1.5", "1/0", "1m", "")
+  with_tool(() => {
+    expect run_command("{gps_weeks} --years 1980..2030 --max-gap 60 100")
+      == refusal("--max-gap needs --log")
+    expect run_command("{gps_log} --max-gap '{seconds}'")
+      == refusal("--max-gap: '{seconds}' isn't a positive whole number or a fraction like 1/50")
+    expect run_command("{gps_log} --max-gap 0x10/2^3") == CommandResult { stdout: log_header }
+  })
+}

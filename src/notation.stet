@@ -324,3 +324,10 @@ pub fn read_period(text: Str, calendar: Calendar) -> Period {
 
   Period { first, last }
 }
+
+// Reads a number of seconds, which is written as a rate is.
+pub fn read_gap(text: Str) -> Fraction {
+  ratio = read_rate(text)
+    else fail mistake("'{text}' isn't a positive whole number or a fraction like 1/50")
+  Fraction { numerator: ratio.ticks, denominator: ratio.seconds }
+}
