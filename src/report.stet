@@ -117,7 +117,7 @@ fn Line.text(self) -> List<u8> {
   claim result == @columns.join("\t") + "\t" + notes + "\n"
 
   last = if @notes.is_empty() { "-" } else { @notes.map(note => note.text()).join("; ") }
-  concat([@columns.join("\t"), "\t", last, "\n"])
+  @columns.join("\t") + "\t{last}\n".bytes
 }
 
 // Whether the amount is just what rounding `numerator / denominator` down takes off it.
@@ -154,7 +154,10 @@ fn time_part(candidate: Candidate) -> Line {
   if not instant.date.is_real() { notes.push(:fictitious_day) }
   if candidate.ticks.sign() < 0 { notes.push(:before_the_epoch) }
   if not time.dropped.numerator.is_zero() { notes.push(:time_rounded(time.dropped)) }
-  Line { columns: ["{candidate.wraps}".bytes, "{date_text}T{time_text}".bytes], notes }
+  Line {
+    columns: ["{candidate.wraps}".into_bytes(), "{date_text}T{time_text}".into_bytes()],
+    notes,
+  }
 }
 
 // Whether the columns are what the counter shows after this many ticks, and how often it wrapped.
@@ -199,7 +202,7 @@ fn reading_part(target: LegacyClock, instant: Instant) -> Line {
 
   dropped = reading.ticks.dropped
   Line {
-    columns: ["{reading.count}".bytes, "{reading.wraps}".bytes],
+    columns: ["{reading.count}".into_bytes(), "{reading.wraps}".into_bytes()],
     notes: if dropped.numerator.is_zero() { [] } else { [:count_rounded(dropped)] },
   }
 }
