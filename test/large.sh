@@ -1,5 +1,5 @@
 #!/bin/sh
-# Runs the built program, $PROGRAM, on many counts, many candidates and a very long count.
+# Runs the built program, $PROGRAM, on many counts and candidates, a long count and a long log.
 set -eu
 
 unix='epoch=1970-01-01 rate=1 wrap=2^32'
@@ -17,3 +17,20 @@ days='epoch=0000-01-01 rate=1/86400 wrap=none'
 "$PROGRAM" --clock "$days" --to "$days" --years "400$zeros" "146097$zeros" > out
 test "$(tail -n 1 out | cut -f 3)" = "400$zeros-01-01T00:00:00"
 test "$(tail -n 1 out | cut -f 4)" = "146097$zeros"
+
+# Each of 100,000 entries has billions of candidates, and only the last one's date settles them.
+fast='epoch=1970-01-01 rate=10^6 wrap=2^16'
+awk 'BEGIN { for (i = -99999; i < 0; i++) print (i * 1000) % 65536 }' > log
+cp log unreadable
+printf '0\tlast\t1970-01-01T00:00:00\n' >> log
+"$PROGRAM" --clock "$fast" --years 1900..2100 --log --max-gap 1/1000 < log > out
+test "$(awk 'NR > 1 && $2 == 1 && $3 + $4 * 65536 == (NR - 100001) * 1000' out | wc -l)" -eq 100000
+test "$(wc -l < out)" -eq 100001
+
+# Nor do they take time if the last entry rules them all out.
+printf '1\n' >> unreadable
+code=0
+"$PROGRAM" --clock "$fast" --years 1900..2100 --log --max-gap 1/1000 < unreadable > out 2> err \
+  || code=$?
+test "$code" = 3
+grep -q 'line 100000:' err

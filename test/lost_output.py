@@ -13,6 +13,9 @@ OUTPUTS = {
     "no candidate": SEARCH + ["1971", "1"],
     "a list with a refused count": SEARCH + ["1970", "1", "x"],
     "a list too long to finish": SEARCH + [f"0..{10**30}", "1"],
+    "a log too long to finish": SEARCH + [f"0..{10**30}", "--log"],
+    "a log with one candidate": SEARCH + ["1970", "--log"],
+    "a log with no reading": SEARCH + ["1971", "--log"],
 }
 
 reader, abandoned_pipe = os.pipe()
@@ -26,7 +29,8 @@ LOSSES = {
 for output, arguments in OUTPUTS.items():
     for loss, (stdout, wanted) in LOSSES.items():
         command = [os.environ["PROGRAM"], *arguments]
-        run = subprocess.run(command, input="", stdout=stdout, stderr=subprocess.PIPE, text=True)
+        log = "1\n" if "--log" in arguments else ""
+        run = subprocess.run(command, input=log, stdout=stdout, stderr=subprocess.PIPE, text=True)
         case = f"{output}, lost to {loss}"
         assert run.returncode == wanted, f"{case}: exited with {run.returncode}, not {wanted}"
         is_reported = 'is incomplete: "standard output"' in run.stderr

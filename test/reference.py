@@ -4,11 +4,13 @@ import calendar
 import collections
 import os
 import random
+import re
 import subprocess
 from fractions import Fraction
 
 DAY = 86400
 RUNS = 600
+LOG_RUNS = 800
 MALFORMED_COUNTS = ["60.5", "1e3", "+1", "0x", "0o8", "1,000", "2^-1", "0x2^3", "1 2", "ten"]
 rng = random.Random(1900)
 seen = collections.Counter()
@@ -200,9 +202,143 @@ def check_one_run():
     assert run.returncode == (1 if errors else 0), f"{command} exited with {run.returncode}"
 
 
-for _ in range(RUNS):
-    check_one_run()
+def draw_known(clock, day):
+    """Returns a KNOWN near the day, and a test of whether it holds a time, unless it's reversed."""
+    def draw_end(direction):
+        days = [other for year in range(day[0] - 1, day[0] + 2) for other in clock.days(year)]
+        distance = direction * rng.choice([0, 0, 0, 1, 30, 300])
+        end_day = days[days.index(day) + distance]
+        if rng.random() < 0.6:
+            return day_text(end_day), end_day, None
+        units = rng.choice([0, DAY * 10**12 - 1, rng.randrange(DAY * 10**12)])
+        return f"{day_text(end_day)}T{time_text(units, 12)}", end_day, Fraction(units, 10**12)
 
-# A change to the draws mustn't quietly stop trying one of these kinds of case.
-for kind, times in seen.items():
-    assert times >= 20, f"{kind} was tried only {times} times"
+    first, last = draw_end(-1), draw_end(1)
+    first, last = rng.choice([(first, last), (first, None), (None, last), (last, last)])
+    text = first[0] if first is last else "..".join(end[0] if end else "" for end in (first, last))
+    start = first and (first[1], first[2] or 0)
+
+    def is_before_end(time):
+        return not last or (time[0] <= last[1] if last[2] is None else time <= last[1:])
+
+    if start and not is_before_end(start):
+        return text, None
+    return text, lambda time: (not start or start <= time) and is_before_end(time)
+
+
+def used_times(entries, max_gap):
+    """Tries every pair of neighbors' times. Returns those in some reading, or the line to blame."""
+    def may_follow(earlier, later, gaps):
+        return earlier <= later and (max_gap is None or later - earlier <= gaps * max_gap)
+
+    def gaps_after(at):
+        return entries[at + 1]["position"] - entries[at]["position"]
+
+    used = []
+    for at, entry in enumerate(entries):
+        used.append([
+            time for time in entry["times"]
+            if at == 0 or any(may_follow(other, time, gaps_after(at - 1)) for other in used[-1])
+        ])
+        if not used[-1]:
+            return None, entry["line"]
+    for at in reversed(range(len(entries) - 1)):
+        used[at] = [
+            time for time in used[at]
+            if any(may_follow(time, other, gaps_after(at)) for other in used[at + 1])
+        ]
+    return used, None
+
+
+def check_one_log():
+    middle = rng.choice([1900, any_year()])
+    years = range(middle - rng.randint(0, 2), middle + 3)
+    source, target = Clock(middle), rng.choice([None, Clock(middle)])
+    while source.wrap and source.wrap < source.rate * DAY * 30:  # The model is slow on long lists.
+        source = Clock(middle)
+
+    # The log follows a true history, so that most have a reading. Gaps are drawn near its steps.
+    invented = [day for day in source.days(middle) if not is_real(day)]
+    start = rng.choice(invented + [(middle, 1, 1), (middle, 2, 28)])
+    ticks = source.ticks_at(start, 0) // 1 + rng.randint(0, 1)
+    stride = max(1, int(source.rate * DAY * rng.choice([Fraction(1, 3), 1, 20, 70])))
+    gap_ticks = stride * rng.choice([1, 1, 1, 4]) + Fraction(rng.choice([0, 0, 3, -2]), 6)
+    max_gap = rng.choice([None] + [gap_ticks / source.rate] * 2)
+
+    texts, refused, entries = [], [], []
+    for position in range(rng.randint(0, 7)):
+        ticks += rng.choice([0, 1, stride, stride, rng.randint(0, stride)] * 4 + [-1])
+        count = ticks % (source.wrap * rng.choice([1, 1, -1])) if source.wrap else ticks
+        moments = list(source.moments(count, years))
+        known, holds = "", lambda time: True
+        if moments and rng.random() < 0.3:
+            known, holds = draw_known(source, min(moments, key=lambda m: abs(m[1] - ticks))[2])
+        label, name = number_text(count), rng.choice(["", "a", "a", "caf\xe9 \x85\xa0"])
+        fields = [label, name, known]
+        while not fields[-1] and rng.random() < 0.7:
+            fields.pop()
+        if rng.random() < 0.15:
+            holds, fields = None, rng.choice([
+                [rng.choice(MALFORMED_COUNTS), name, known],
+                [label, name, known, ""],
+                [label, name, rng.choice(["..", "1900", day_text((middle, 4, 31))])],
+            ])
+
+        texts += [rng.choice(["", " \t"])] * (rng.random() < 0.1)
+        texts.append("\t".join(rng.choice([field, f" {field}  "]) for field in fields))
+        if not holds:
+            refused.append(len(texts))
+            continue
+        lines = zip(moments, expected_lines(source, target, years, count))
+        entries.append({
+            "line": len(texts), "position": position, "name": name or len(texts), "label": label,
+            "times": {
+                source.position(day) * DAY + seconds: line
+                for (_, _, day, seconds), line in lines if holds((day, seconds))
+            },
+        })
+
+    used, blamed = used_times(entries, max_gap)
+    columns = "entry candidates count wraps time " + "to_count to_wraps " * bool(target) + "notes"
+    lines = [columns.replace(" ", "\t")]
+    for entry, times in zip(entries, used or []):
+        lead = f"{entry['name']}\t{len(times)}\t{entry['label']}"
+        lines += [f"{lead}\t{entry['times'][time]}" for time in times]
+    is_narrowed = [len(times) < len(entry["times"]) for entry, times in zip(entries, used or [])]
+    seen.update({
+        "a log with no reading": bool(blamed),
+        "a log with several readings": any(len(times) > 1 for times in used or []),
+        "a log whose first entry is narrowed by later ones": any(is_narrowed[:1]),
+        "a log whose last entry is narrowed by earlier ones": any(is_narrowed[-1:]),
+        "a log with a gap and a refused line": bool(used and refused and max_gap),
+        "a log on a clock that never wraps": bool(used) and not source.wrap,
+        "a log with a fictitious day": any("fictitious" in line for line in lines),
+    })
+
+    command = [os.environ["PROGRAM"], "--clock", source.description, "--log"]
+    command += ["--years", f"{years[0]}..{years[-1]}"]
+    command += ["--to", target.description] if target else []
+    if max_gap:
+        command += ["--max-gap", "/".join(map(number_text, max_gap.as_integer_ratio()))]
+    piped = "".join(text + rng.choice(["\n", "\r\n"]) for text in texts)
+    run = subprocess.run(command, input=piped.encode("latin-1"), capture_output=True)
+    places = re.sub(r"(?m)^epochs: line (\d+): .+$", r"\1", run.stderr.decode())
+    reported = refused + [blamed] * bool(blamed)
+    compare(command + [piped], "the lines that are reported", places, list(map(str, reported)))
+    compare(command + [piped], "standard output", run.stdout.decode("latin-1"), lines)
+    wanted = 3 if blamed else 1 if refused else 0
+    assert run.returncode == wanted, f"{command} exited with {run.returncode}"
+
+
+def check_many(check, runs):
+    seen.clear()
+    for _ in range(runs):
+        check()
+
+    # A change to the draws mustn't quietly stop trying one of these kinds of case.
+    for kind, times in seen.items():
+        assert times >= 20, f"{kind} was tried only {times} times"
+
+
+check_many(check_one_run, RUNS)
+check_many(check_one_log, LOG_RUNS)

@@ -42,7 +42,8 @@ grep -q 'the list is incomplete' err
 
 # A log that couldn't be read isn't taken for an empty one.
 code=0
-"$PROGRAM" --clock 'epoch=1970-01-01 rate=1 wrap=none' --years 1970 --log < . > out 2> err || code=$?
+"$PROGRAM" --clock 'epoch=1970-01-01 rate=1 wrap=none' --years 1970 --log < . > out 2> err \
+  || code=$?
 test "$code" = 2
 grep -q 'the list is incomplete' err
 
