@@ -24,6 +24,9 @@ pub spec fn Instant.precedes(self, other: Instant) -> Bool {
 }
 
 pub fn Instant.is_before(self, other: Instant) -> Bool {
+  claim result == @precedes(other)
+
+  proof @date.year.equals_by_value(other.date.year)
   if @date != other.date { return @date.is_before(other.date) }
   @seconds.sub(other.seconds).numerator.sign() < 0
 }
@@ -63,6 +66,20 @@ pub spec fn LegacyClock.parts_per_tick(self, instant: Instant) -> Int {
 // Whether the clock has ticked exactly this many times at the instant.
 pub spec fn LegacyClock.reaches(self, ticks: Int, instant: Instant) -> Bool {
   @calendar.counts(instant.date) and @tick_parts(instant) == ticks * @parts_per_tick(instant)
+}
+
+// How far a number of ticks is past an instant, in parts of a tick. It's negative if it's earlier.
+pub spec fn LegacyClock.overshoot(self, ticks: Int, instant: Instant) -> Int {
+  ticks * @parts_per_tick(instant) - @tick_parts(instant)
+}
+
+// Whether a number of ticks ends before the day at this position in the calendar begins.
+pub spec fn LegacyClock.is_before_day(self, ticks: Int, position: Int) -> Bool {
+  then = @epoch.seconds
+  days = position - @calendar.position(@epoch.date)
+  ticks * (then.denominator.value() * @rate.seconds.value())
+    < (days * seconds_per_day * then.denominator.value() - then.numerator.value())
+      * @rate.ticks.value()
 }
 
 // Whether this many ticks in all are the same as `count`, after `wraps` wraps.
@@ -115,6 +132,45 @@ pub proof fn ticks_follow_time(
 
   ticks_follow_seconds(clock, a_ticks, a, b_ticks, b)
   seconds_follow_time(clock.calendar, a, b)
+}
+
+// Ticks fall short of an instant just when they're earlier by the date and time, and so on.
+pub proof fn overshoot_follows_time(
+  clock: LegacyClock,
+  ticks: Int,
+  instant: Instant,
+  mark: Instant,
+) {
+  require clock.reaches(ticks, instant), clock.calendar.counts(mark.date)
+  claim (clock.overshoot(ticks, mark) < 0) == instant.precedes(mark)
+  claim (clock.overshoot(ticks, mark) > 0) == mark.precedes(instant)
+
+  overshoot_follows_seconds(clock, ticks, instant, mark)
+  seconds_follow_time(clock.calendar, instant, mark)
+  seconds_follow_time(clock.calendar, mark, instant)
+}
+
+pub proof fn ticks_fall_on_their_day(
+  clock: LegacyClock,
+  ticks: Int,
+  instant: Instant,
+  position: Int,
+) {
+  require clock.reaches(ticks, instant)
+  claim clock.is_before_day(ticks, position) == (clock.calendar.position(instant.date) < position)
+
+  spec (now, then) = (instant.seconds, clock.epoch.seconds)
+  spec days = position - clock.calendar.position(clock.epoch.date)
+  spec ticks_ahead = ticks * (then.denominator.value() * clock.rate.seconds.value())
+    - (days * seconds_per_day * then.denominator.value() - then.numerator.value())
+      * clock.rate.ticks.value()
+  spec seconds_ahead = (clock.calendar.position(instant.date) - position) * seconds_per_day
+      * now.denominator.value()
+    + now.numerator.value()
+  spec scale = then.denominator.value() * clock.rate.ticks.value()
+  prove ticks_ahead * now.denominator.value() == seconds_ahead * scale
+  prove (seconds_ahead < 0) == (clock.calendar.position(instant.date) < position)
+  scaled_numbers_share_a_sign(ticks_ahead, now.denominator.value(), seconds_ahead, scale)
 }
 
 // The number of ticks is negative exactly at the dates and times that are before the epoch.

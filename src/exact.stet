@@ -4,6 +4,9 @@ import ./spelling
 
 pub type Positive = Integer where not it.negative and not it.is_zero()
 
+// A whole number for claims to range over, where `every n: Int` would stop at 64 bits.
+pub spec data Whole { value: Int }
+
 // Divides, rounding down, so that the remainder is never negative.
 pub fn divide(dividend: Integer, divisor: Positive) -> big.Division {
   claim result.quotient.value() * divisor.value() + result.remainder.value() == dividend.value()

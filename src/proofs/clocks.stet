@@ -41,6 +41,31 @@ proof fn ticks_follow_seconds(
   )
 }
 
+proof fn overshoot_follows_seconds(
+  clock: LegacyClock,
+  ticks: Int,
+  instant: Instant,
+  mark: Instant,
+) {
+  require clock.reaches(ticks, instant)
+  claim (clock.overshoot(ticks, mark) < 0) == (lead(clock.calendar, instant, mark) < 0)
+  claim (clock.overshoot(ticks, mark) == 0) == (lead(clock.calendar, instant, mark) == 0)
+
+  spec parts = instant.seconds.denominator.value()
+  spec mark_parts = mark.seconds.denominator.value()
+  spec scale = clock.epoch.seconds.denominator.value() * clock.rate.ticks.value()
+  prove clock.tick_parts(instant) * mark_parts - clock.tick_parts(mark) * parts
+    == lead(clock.calendar, instant, mark) * scale
+  prove clock.tick_parts(instant) * mark_parts - clock.tick_parts(mark) * parts
+    == clock.overshoot(ticks, mark) * parts
+  scaled_numbers_share_a_sign(
+    clock.overshoot(ticks, mark),
+    parts,
+    lead(clock.calendar, instant, mark),
+    scale,
+  )
+}
+
 proof fn a_day_outweighs_its_seconds(calendar: Calendar, a: Instant, b: Instant) {
   require calendar.position(a.date) < calendar.position(b.date)
   claim lead(calendar, a, b) < 0, lead(calendar, b, a) > 0
