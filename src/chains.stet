@@ -96,6 +96,10 @@ pub fn Chain.solve(self) -> List<Range> {
   claim succeeds == @is_solvable(@ranges.size)
   claim if succeeds { result.size == @ranges.size }
   claim if succeeds {
+    every values in result { values.first.value() <= values.last.value() }
+  }
+
+  claim if succeeds {
     every at in 0..result.size {
       every value: Integer { result[at].has(value.value()) == @uses(at, value.value()) }
     }

@@ -36,6 +36,13 @@ pub spec fn Instant.coincides(self, other: Instant) -> Bool {
   @date == other.date and @seconds.excess_over(other.seconds) == 0
 }
 
+// The seconds from `b` until `a`, multiplied by both of their denominators.
+pub spec fn lead(calendar: Calendar, a: Instant, b: Instant) -> Int {
+  days = calendar.position(a.date) - calendar.position(b.date)
+  days * seconds_per_day * a.seconds.denominator.value() * b.seconds.denominator.value()
+    + a.seconds.excess_over(b.seconds)
+}
+
 pub fn midnight(take date: Date) -> Instant {
   Instant { date, seconds: Fraction.whole(Integer.from_int(0)) }
 }
@@ -91,6 +98,13 @@ pub spec fn LegacyClock.shows(self, count: Int, wraps: Int, ticks: Int) -> Bool 
   }
 }
 
+pub spec fn LegacyClock.can_wrap(self, wraps: Int) -> Bool { @wrap is not none or wraps == 0 }
+
+// The ticks in all that `count` stands for, after `wraps` wraps.
+pub spec fn LegacyClock.unwrapped(self, count: Int, wraps: Int) -> Int {
+  if @wrap is some(wrap) { count + wraps * wrap.value() } else { count }
+}
+
 // The seconds that the clock's calendar counts from the start of the year 0 until the instant.
 fn LegacyClock.seconds_until(self, instant: Instant) -> Fraction {
   Fraction.whole(@calendar.days_before(instant.date).mul_int(seconds_per_day)).add(instant.seconds)
@@ -132,6 +146,30 @@ pub proof fn ticks_follow_time(
 
   ticks_follow_seconds(clock, a_ticks, a, b_ticks, b)
   seconds_follow_time(clock.calendar, a, b)
+}
+
+// The ticks between two instants are the seconds between them, at the clock's rate.
+pub proof fn ticks_measure_seconds(
+  clock: LegacyClock,
+  a_ticks: Int,
+  a: Instant,
+  b_ticks: Int,
+  b: Instant,
+) {
+  require clock.reaches(a_ticks, a), clock.reaches(b_ticks, b)
+
+  spec parts = a.seconds.denominator.value() * b.seconds.denominator.value()
+  claim (a_ticks - b_ticks) * clock.rate.seconds.value() * parts
+    == lead(clock.calendar, a, b) * clock.rate.ticks.value()
+
+  spec epoch_parts = clock.epoch.seconds.denominator.value()
+  spec difference = clock.tick_parts(a) * b.seconds.denominator.value()
+    - clock.tick_parts(b) * a.seconds.denominator.value()
+  spec by_ticks = (a_ticks - b_ticks) * clock.rate.seconds.value() * parts
+  spec by_seconds = lead(clock.calendar, a, b) * clock.rate.ticks.value()
+  prove difference == by_seconds * epoch_parts
+  prove difference == by_ticks * epoch_parts
+  scaled_numbers_share_a_sign(by_ticks - by_seconds, epoch_parts, 0, 1)
 }
 
 // Ticks fall short of an instant just when they're earlier by the date and time, and so on.

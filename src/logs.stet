@@ -8,7 +8,7 @@ import ./periods { Period }
 pub data Fields { label: Text, count: Integer, name: List<u8>, known: Period }
 
 // `position` is how many entries came before this one, including those that were refused.
-pub data Entry { line_number: Int, position: Int, fields: Fields }
+pub data Entry { line_number: Int, position: Size, fields: Fields }
 
 pub data Refusal { line_number: Int, message: Text }
 

@@ -6,7 +6,7 @@ import ./calendars
 import ./chains { Range }
 import ./clocks { Instant, LegacyClock }
 import ./dates { Date }
-import ./exact
+import ./exact { Whole }
 
 // Both ends are included.
 pub data Years { first: Integer, last: Integer } where first.compare(last) <= 0
@@ -88,13 +88,17 @@ pub type Candidates {
   pub readonly count: Integer,
   wraps: Range,
 }
-  claim if @clock.wrap is none { 0 <= @wraps.first.value() and @wraps.last.value() <= 0 }
+  claim are_possible(@clock, @wraps)
+
+pub spec fn are_possible(clock: LegacyClock, wraps: Range) -> Bool {
+  if clock.wrap is none { 0 <= wraps.first.value() and wraps.last.value() <= 0 }
+}
 
 // Whether the candidate with this many wraps is still to come.
 pub spec fn Candidates.will_give(self, wraps: Integer) -> Bool { @wraps.has(wraps.value()) }
 
 pub fn Candidates.new(clock: LegacyClock, count: Integer, take wraps: Range) -> Candidates {
-  proved require if clock.wrap is none { 0 <= wraps.first.value() and wraps.last.value() <= 0 }
+  proved require are_possible(clock, wraps)
 
   Candidates { clock, count, wraps }
 }
@@ -109,11 +113,28 @@ pub fn Search.candidates(self, count: Integer) -> Candidates {
 
   claim result.clock == @clock and result.count == count
 
-  Candidates(@clock, count, wraps_into(@clock, count, @ticks))
+  wraps = wraps_into(@clock, count, @ticks)
+
+  // This names the number to apply wraps_into's claim to, which saves a long search.
+  prove every candidate: Candidate {
+    if could_mean(@clock, count, candidate) {
+      wraps.has(candidate.wraps.value()) == @ticks.has(candidate.ticks.value())
+    }
+  } by {
+    spec number = Whole { value: candidate.wraps.value() }
+    prove wraps.has(number.value) == @ticks.has(@clock.unwrapped(count.value(), number.value))
+  }
+
+  Candidates(@clock, count, wraps)
 }
 
 // The numbers of wraps that bring the count into a range of ticks.
 pub fn wraps_into(clock: LegacyClock, count: Integer, ticks: Range) -> Range {
+  claim every wraps: Whole {
+    result.has(wraps.value)
+      == (clock.can_wrap(wraps.value) and ticks.has(clock.unwrapped(count.value(), wraps.value)))
+  }
+
   if clock.wrap is some(wrap) {
     Range {
       first: exact.divide_rounding_up(ticks.first.sub(count), wrap),

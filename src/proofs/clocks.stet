@@ -1,12 +1,5 @@
 part of clocks
 
-// The seconds from `b` until `a`, multiplied by both of their denominators.
-spec fn lead(calendar: Calendar, a: Instant, b: Instant) -> Int {
-  days = calendar.position(a.date) - calendar.position(b.date)
-  days * seconds_per_day * a.seconds.denominator.value() * b.seconds.denominator.value()
-    + a.seconds.excess_over(b.seconds)
-}
-
 proof fn scaled_numbers_share_a_sign(a: Int, a_factor: Int, b: Int, b_factor: Int) {
   require a_factor > 0, b_factor > 0, a * a_factor == b * b_factor
   claim (a < 0) == (b < 0), (a == 0) == (b == 0)
