@@ -1,7 +1,9 @@
-// What the description of a clock means, for the claims about reading one.
+// What the description of a clock or of a period means, for the claims about reading one.
+import ./calendars { Calendar }
 import ./clocks { Instant, LegacyClock }
 import ./dates { Date }
 import ./exact { Positive }
+import ./periods { End, Period }
 import ./spelling
 
 // Whether the text is a date, with or without a T and a time of day.
@@ -90,4 +92,56 @@ pub spec fn describes(description: [u8], clock: LegacyClock) -> Bool {
       clock.calendar.invents(date)
         == any day in listed_days(description) { date.is_written_as(day) }
     }
+}
+
+// The two ends of FIRST..LAST. A lone value is both.
+pub spec fn ends(text: [u8]) -> ([u8], [u8]) {
+  dots = first_split_index(text, "..", 0)
+  if dots < 0 { (text, text) } else { (text[..dots], text[dots + 2..]) }
+}
+
+// Whether the text is an instant on a day that the calendar counts.
+pub spec fn is_counted(text: [u8], calendar: Calendar) -> Bool {
+  day = text.cut('T').0
+  is_instant(text)
+    and (not is_fictitious_day(day)
+      or any date: Date { calendar.invents(date) and date.is_written_as(day) })
+}
+
+// Whether FIRST is after LAST. On the same day, that takes a time in both.
+pub spec fn is_reversed(first: [u8], last: [u8]) -> Bool {
+  (first_date, first_time) = first.cut('T')
+  (last_date, last_time) = last.cut('T')
+  (year, month, day) = spelling.date_value(first_date) else return false
+  (last_year, last_month, last_day) = spelling.date_value(last_date) else return false
+  if year != last_year { return year > last_year }
+  if month != last_month { return month > last_month }
+  if day != last_day { return day > last_day }
+  start = spelling.time_value(first_time else "") else return false
+  end = spelling.time_value(last_time else "") else return false
+  start.numerator * end.denominator > end.numerator * start.denominator
+}
+
+// Whether the period is one that has to be accepted. No other may be.
+pub spec fn is_period(text: [u8], calendar: Calendar) -> Bool {
+  (first, last) = ends(text)
+  first.size + last.size > 0
+    and (first.size == 0 or is_counted(first, calendar))
+    and (last.size == 0 or is_counted(last, calendar))
+    and not is_reversed(first, last)
+}
+
+// A date by itself ends a period with its whole day.
+pub spec fn names_end(text: [u8], end: End) -> Bool {
+  match end {
+    :instant(last) => text.cut('T').1 is not none and names_instant(text, last)
+    :day(date) => text.cut('T').1 is none and date.is_written_as(text)
+  }
+}
+
+// Whether the period has just the ends that are written.
+pub spec fn names_period(text: [u8], period: Period) -> Bool {
+  (first, last) = ends(text)
+  (if period.first is some(start) { names_instant(first, start) } else { first.size == 0 })
+    and if period.last is some(end) { names_end(last, end) } else { last.size == 0 }
 }

@@ -1,8 +1,10 @@
 // Reads the lines of a log.
 import big { Integer }
 import ./clocks { LegacyClock }
+import ./descriptions
 import ./notation { Mistake }
 import ./periods { Period }
+import ./spelling
 
 // What one line says. `label` is the count as it was written, and `name` may be empty.
 pub data Fields { label: Text, count: Integer, name: List<u8>, known: Period }
@@ -15,7 +17,58 @@ pub data Refusal { line_number: Int, message: Text }
 // Each line that isn't blank is in one of these lists.
 pub data Log { entries: List<Entry> = [], refusals: List<Refusal> = [] }
 
+// One of a line's fields, with any spaces around it. One that's absent is empty.
+spec fn field(line: [u8], at: Int) -> [u8] { line.parts('\t').get(at) else [] }
+
+// Whether the line is one that has to be accepted. No other may be.
+pub spec fn is_entry(line: [u8], clock: LegacyClock) -> Bool {
+  opaque
+  known = field(line, 2).trim().utf8_lossy()
+  line.parts('\t').size <= 3
+    and notation.is_count(field(line, 0).trim().utf8_lossy(), clock)
+    and (known.size == 0 or descriptions.is_period(known, clock.calendar))
+}
+
+pub spec fn Fields.are_written_as(self, line: [u8]) -> Bool {
+  opaque
+  known = field(line, 2).trim().utf8_lossy()
+  @label == field(line, 0).trim().utf8_lossy()
+    and spelling.count_value(@label) == some(@count.value())
+    and @name == field(line, 1).trim_chars(" ")
+    and descriptions.names_period(known, @known)
+}
+
+spec fn is_blank(line: [u8]) -> Bool { line.trim().size == 0 }
+
+// The numbers of the lines that aren't blank and are accepted, or else of those that are refused.
+spec fn line_numbers(lines: [List<u8>], clock: LegacyClock, is_accepted: Bool) -> [Int] {
+  last = lines.last() else return []
+  before = line_numbers(lines[..lines.size - 1], clock, is_accepted)
+  if not is_blank(last) and is_entry(last, clock) == is_accepted {
+    before + [lines.size]
+  } else {
+    before
+  }
+}
+
+// Whether the log has each line that isn't blank, once and in order, as an entry or a refusal.
+pub spec fn Log.is_read_from(self, lines: [List<u8>], clock: LegacyClock) -> Bool {
+  @entries.map(entry => entry.line_number) == line_numbers(lines, clock, true)
+    and @refusals.map(refusal => refusal.line_number) == line_numbers(lines, clock, false)
+    and every entry in @entries {
+      1 <= entry.line_number <= lines.size
+        and entry.fields.are_written_as(lines[entry.line_number - 1])
+        and entry.fields.known.is_counted_by(clock.calendar)
+        and entry.position == lines[..entry.line_number - 1].count(line => not is_blank(line))
+    }
+}
+
 fn read_fields(line: [u8], clock: LegacyClock) -> Fields {
+  claim succeeds == is_entry(line, clock)
+  claim if succeeds {
+    result.are_written_as(line) and result.known.is_counted_by(clock.calendar)
+  }
+
   fields = line.split('\t').list()
   if fields.size > 3 { fail Mistake { message: "there are more than three fields" } }
   label = fields[0].trim().utf8_lossy()
@@ -31,8 +84,13 @@ fn read_fields(line: [u8], clock: LegacyClock) -> Fields {
 }
 
 pub fn read(lines: [List<u8>], clock: LegacyClock) -> Log {
+  claim result.is_read_from(lines, clock)
+
   var log = Log {}
   for at, line in lines {
+    invariant log.is_read_from(lines[..at], clock)
+    invariant log.entries.size + log.refusals.size == lines[..at].count(each => not is_blank(each))
+
     if line.trim().is_empty() { continue }
     (line_number, position) = (at + 1, log.entries.size + log.refusals.size)
     fields = read_fields(line, clock) catch e {

@@ -1,4 +1,6 @@
 // Reads the numbers, dates, ranges of years and descriptions of clocks that the user writes.
+part proofs/notation
+
 import big { Integer, Nat }
 import system
 import time
@@ -297,8 +299,19 @@ pub fn read_count(text: Str, clock: LegacyClock) -> Integer {
 
 // Reads an instant on a day that the calendar counts.
 fn read_period_end(text: Str, calendar: Calendar) -> Instant {
+  claim succeeds == descriptions.is_counted(text, calendar)
+  claim if succeeds {
+    descriptions.names_instant(text, result) and calendar.counts(result.date)
+  }
+
   instant = read_instant(text)
     else fail mistake("'{text}' isn't written like 1970-01-01 or 1970-01-01T12:30:00.5")
+  prove every date: Date {
+    if date.is_written_as(text.cut('T').0) { date == instant.date }
+  } by {
+    date.year.equals_by_value(instant.date.year)
+  }
+
   if not calendar.has(instant.date) {
     fail mistake("the day {instant.date} never existed, and isn't listed as fictitious")
   }
@@ -307,17 +320,31 @@ fn read_period_end(text: Str, calendar: Calendar) -> Instant {
 }
 
 fn read_last(text: Str, calendar: Calendar) -> End {
+  claim succeeds == descriptions.is_counted(text, calendar)
+  claim if succeeds {
+    descriptions.names_end(text, result) and calendar.counts(result.date())
+  }
+
   instant = read_period_end(text, calendar)
   if text.has('T') { :instant(instant) } else { :day(instant.date) }
 }
 
 // Reads FIRST..LAST, where one end may be left out, or a lone value that's both ends.
 pub fn read_period(text: Str, calendar: Calendar) -> Period {
+  claim succeeds == descriptions.is_period(text, calendar)
+  claim if succeeds {
+    descriptions.names_period(text, result) and result.is_counted_by(calendar)
+  }
+
   (first_text, rest) = text.cut_text("..")
   last_text = rest else first_text
   if first_text.is_empty() and last_text.is_empty() { fail mistake("'{text}' has no date") }
   first: Instant? = if first_text.is_empty() { none } else { read_period_end(first_text, calendar) }
   last: End? = if last_text.is_empty() { none } else { read_last(last_text, calendar) }
+  proof if first is some(start) and last is some(end) {
+    order_is_as_written(first_text, start, last_text, end)
+  }
+
   if first is some(start) and last is some(end) and end.is_before(start) {
     fail mistake("{first_text} is after {last_text}")
   }
@@ -327,6 +354,11 @@ pub fn read_period(text: Str, calendar: Calendar) -> Period {
 
 // Reads a number of seconds, which is written as a rate is.
 pub fn read_gap(text: Str) -> Fraction {
+  claim succeeds == (spelling.rate_value(text) is not none)
+  claim if succeeds {
+    spelling.rate_value(text) == some((result.numerator.value(), result.denominator.value()))
+  }
+
   ratio = read_rate(text)
     else fail mistake("'{text}' isn't a positive whole number or a fraction like 1/50")
   Fraction { numerator: ratio.ticks, denominator: ratio.seconds }
