@@ -9,10 +9,12 @@ pub data Range { first: Integer, last: Integer }
 
 pub spec fn Range.has(self, number: Int) -> Bool { @first.value() <= number <= @last.value() }
 
+pub spec fn Range.count(self) -> Int { max(@last.value() - @first.value() + 1, 0) }
+
 pub fn Range.is_empty(self) -> Bool { @first.compare(@last) > 0 }
 
 pub fn Range.size(self) -> Integer {
-  claim result.value() == max(@last.value() - @first.value() + 1, 0)
+  claim result.value() == @count()
 
   if @is_empty() { Integer.from_int(0) } else { @last.sub(@first).add_int(1) }
 }

@@ -1,6 +1,7 @@
 // The command: reads the options and the counts, and prints each count's candidates.
 must only panic explicitly
 
+import big { Integer }
 import cli
 import io
 import system
@@ -73,18 +74,30 @@ spec fn Options.are_valid(self) -> Bool {
   descriptions.is_valid(@clock)
     and spelling.years_value(@years) is not none
     and (@to is none or descriptions.is_valid(@to else ""))
+    and (if @log { @counts.is_empty() } else { @max_gap is none })
+    and (@max_gap is none or spelling.rate_value(@max_gap else "") is not none)
 }
 
 // Whether the report has the clock, the years and the other clock that the user wrote.
 spec fn Options.ask_for(self, report: Report) -> Bool {
   years = report.search.years
   descriptions.describes(@clock, report.search.clock)
+    and report.is_log == @log
     and spelling.years_value(@years) == some((years.first.value(), years.last.value()))
     and if @to is some(description) {
       report.target is some(target) and descriptions.describes(description, target)
     } else {
       report.target is none
     }
+}
+
+spec fn Options.ask_for_gap(self, max_gap: Fraction?) -> Bool {
+  if max_gap is some(gap) {
+    @max_gap is some(text)
+      and spelling.rate_value(text) == some((gap.numerator.value(), gap.denominator.value()))
+  } else {
+    @max_gap is none
+  }
 }
 
 // Lists a count's candidates, or else says why it's refused and returns false. `place` is a prefix
@@ -154,10 +167,36 @@ fn list_counts(report: Report, arguments: [Text], write: fn([u8]) fails io.Error
 fn list_log(
   report: Report,
   max_gap: Fraction?,
-  lines: [List<u8>],
+  log: logs.Log,
   write: fn([u8]) fails io.Error,
 ) -> u8 {
-  log = logs.read(lines, report.search.clock)
+  spec limits = Limits { search: report.search, max_gap }
+  spec has_reading = limits.has_reading(log.entries, log.entries.size)
+
+  // Each entry is listed once, in order, with just the wraps that some reading gives it.
+  claim before Report.write_entry(listed, entry, range, _) {
+    at = Report.write_entry.calls.size
+    has_reading
+      and listed == report
+      and log.entries.get(at) == some(entry)
+      and every number: Integer {
+        range.has(number.value()) == limits.uses(log.entries, at, number.value())
+      }
+  }
+
+  claim if succeeds and has_reading {
+    Report.write_entry.calls.size == log.entries.size and Report.write_entry never failed
+  }
+
+  // There's a message for each refused line, and one more if there's no reading.
+  claim if succeeds {
+    io.report.calls.size == log.refusals.size + Int(not has_reading)
+  }
+
+  claim if succeeds {
+    result == if not has_reading { 3 } else if log.refusals.size > 0 { 1 } else { 0 }
+  }
+
   for refusal in log.refusals {
     _ = complain(refused_count_code, "line {refusal.line_number}: {refusal.message}")
   }
@@ -172,7 +211,12 @@ fn list_log(
 
 fn read_lines() -> List<List<u8>> {
   var lines = List<List<u8>>()
-  io.each_stdin_line(line => lines.push(line))
+  io.each_stdin_line(line => {
+    claim lines == old lines + [line]
+
+    lines.push(line)
+  })
+
   lines
 }
 
@@ -187,12 +231,22 @@ fn run(options: Options) -> u8 {
       and Report.write_header returned _
   }
 
-  claim before list_counts(_, arguments, _) { arguments == options.counts }
-  claim if succeeds {
-    Report.write_header.calls.size == 1 and list_counts.calls.size == 1
+  claim before list_counts(_, arguments, _) { arguments == options.counts and not options.log }
+  claim before list_log(report, gap, log, _) {
+    options.log
+      and options.ask_for(report)
+      and options.ask_for_gap(gap)
+      and Report.write_header returned _
+      and any read_lines() returned lines { log.is_read_from(lines, report.search.clock) }
   }
 
-  claim if succeeds { last list_counts returned code and result == code }
+  claim if succeeds {
+    Report.write_header.calls.size == 1 and list_counts.calls.size + list_log.calls.size == 1
+  }
+
+  claim if succeeds and not options.log { last list_counts returned code and result == code }
+  claim if succeeds and options.log { last list_log returned code and result == code }
+  claim if succeeds and options.log { io.each_stdin_line.calls.size == 1 }
 
   // The header reaches standard output.
   claim if succeeds {
@@ -224,7 +278,7 @@ fn run(options: Options) -> u8 {
   io.with_stdout(write => {
     report.write_header(write)
     exit_code = if options.log {
-      list_log(report, max_gap, read_lines(), write)
+      list_log(report, max_gap, logs.read(read_lines(), report.search.clock), write)
     } else {
       list_counts(report, options.counts, write)
     }

@@ -346,6 +346,14 @@ pub fn Report.write_count<E>(self, label: Str, count: Integer, write: fn([u8]) f
 
 // The columns `entry`, `candidates` and `count`.
 fn entry_label(entry: Entry, wraps: Range) -> List<u8> {
+  spec name = if entry.fields.name.is_empty() {
+    signed_decimal(entry.line_number)
+  } else {
+    entry.fields.name
+  }
+
+  claim result == name + "\t" + signed_decimal(wraps.count()) + "\t" + entry.fields.label
+
   rest = "\t{wraps.size()}\t{entry.fields.label}"
   if entry.fields.name.is_empty() {
     concat(["{entry.line_number}", rest])
@@ -356,8 +364,31 @@ fn entry_label(entry: Entry, wraps: Range) -> List<u8> {
 
 // Writes a line for each of the entry's candidates that has one of these numbers of wraps.
 pub fn Report.write_entry<E>(self, entry: Entry, wraps: Range, write: fn([u8]) fails E) {
+  proved require search.are_possible(@search.clock, wraps)
+
+  // Each number of wraps gets one line, in order, unless writing fails.
+  claim before Report.write_candidate(report, text, candidate, _) {
+    report == self
+      and entry_label(entry, wraps) returned text
+      and search.could_mean(@search.clock, entry.fields.count, candidate)
+      and wraps.has(candidate.wraps.value())
+      and candidate.wraps.value() == wraps.first.value() + Report.write_candidate.calls.size
+  }
+
+  claim if succeeds {
+    Report.write_candidate.calls.size == wraps.count() and Report.write_candidate never failed
+  }
+
+  // As in write_count, this lets main.stet's rule on `next` cover the last line too.
+  claim if succeeds {
+    after Report.write_candidate returned _ { search.Candidates.next called }
+  }
+
   label = entry_label(entry, wraps)
   for candidate in Candidates(@search.clock, entry.fields.count, wraps) {
+    invariant _rest.wraps.first.value() == wraps.first.value() + Report.write_candidate.calls.size
+    invariant _rest.wraps.last == wraps.last and Report.write_candidate.calls.size <= wraps.count()
+
     @write_candidate(label, candidate, write)
   }
 }

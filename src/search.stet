@@ -86,7 +86,7 @@ fn first_tick_from(clock: LegacyClock, year: Integer) -> Integer {
 pub type Candidates {
   pub readonly clock: read LegacyClock,
   pub readonly count: Integer,
-  wraps: Range,
+  pub readonly wraps: Range,
 }
   claim are_possible(@clock, @wraps)
 
