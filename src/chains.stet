@@ -78,6 +78,7 @@ fn Chain.reachable(self) -> List<Range> {
 
   var reached = List<Range>()
   for at, range in @ranges {
+    // Each value that's kept can be reached, and none that can be reached is dropped.
     invariant reached.size == at and @leads_to(reached)
     invariant every row: Row {
       if @allows(row.values) { holds(reached, row.values) }
@@ -117,6 +118,7 @@ pub fn Chain.solve(self) -> List<Range> {
   proof reached_numbers_are_solvable(self, values)
   if values.size < @ranges.size { fail Unsolvable { at: values.size } }
   for at in reverse 0..@steps.size {
+    // Each value can still be reached, and from `at` on, each also leads to the end.
     invariant values.size == @ranges.size and @leads_to(values)
     invariant every i in at..@steps.size { @leads_on(values, i) }
     invariant every row: Row {

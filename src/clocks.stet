@@ -168,6 +168,8 @@ pub proof fn ticks_measure_seconds(
   spec by_ticks = (a_ticks - b_ticks) * clock.rate.seconds.value() * parts
   spec by_seconds = lead(clock.calendar, a, b) * clock.rate.ticks.value()
   prove difference == by_seconds * epoch_parts
+
+  // The same difference, in terms of the ticks.
   prove difference == by_ticks * epoch_parts
   scaled_numbers_share_a_sign(by_ticks - by_seconds, epoch_parts, 0, 1)
 }
@@ -206,6 +208,8 @@ pub proof fn ticks_fall_on_their_day(
       * now.denominator.value()
     + now.numerator.value()
   spec scale = then.denominator.value() * clock.rate.ticks.value()
+
+  // Both measure the time from the start of that day, in different units.
   prove ticks_ahead * now.denominator.value() == seconds_ahead * scale
   prove (seconds_ahead < 0) == (clock.calendar.position(instant.date) < position)
   scaled_numbers_share_a_sign(ticks_ahead, now.denominator.value(), seconds_ahead, scale)

@@ -88,7 +88,6 @@ pub fn read(lines: [List<u8>], clock: LegacyClock) -> Log {
 
   var log = Log {}
   for at, line in lines {
-    invariant log.is_read_from(lines[..at], clock)
     invariant log.entries.size + log.refusals.size == lines[..at].count(each => not is_blank(each))
 
     if line.trim().is_empty() { continue }

@@ -77,7 +77,6 @@ pub proof fn ticks_agree_with_dates(
 
   if period.last is some(:day(date)) {
     clocks.ticks_fall_on_their_day(clock, ticks, instant, clock.calendar.position(date) + 1)
-    date.year.equals_by_value(instant.date.year)
     if date.precedes(instant.date) {
       calendars.positions_are_in_order(clock.calendar, date, instant.date)
     }

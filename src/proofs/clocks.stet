@@ -48,8 +48,6 @@ proof fn overshoot_follows_seconds(
   spec mark_parts = mark.seconds.denominator.value()
   spec scale = clock.epoch.seconds.denominator.value() * clock.rate.ticks.value()
   prove clock.tick_parts(instant) * mark_parts - clock.tick_parts(mark) * parts
-    == lead(clock.calendar, instant, mark) * scale
-  prove clock.tick_parts(instant) * mark_parts - clock.tick_parts(mark) * parts
     == clock.overshoot(ticks, mark) * parts
   scaled_numbers_share_a_sign(
     clock.overshoot(ticks, mark),

@@ -32,5 +32,4 @@ proof fn gaps_agree(
   spec spare_seconds = gaps * above * parts - lead * below
   prove spare_ticks * parts == spare_seconds * rate.ticks.value()
   scaling_keeps_order(spare_ticks, 0, parts)
-  scaling_keeps_order(spare_seconds, 0, rate.ticks.value())
 }
