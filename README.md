@@ -7,8 +7,10 @@ that never existed. Leap seconds and time zones are left out.
 Build it with `stet release -o out/epochs`, and put out/ on your PATH.
 
     epochs --clock CLOCK --years FIRST..LAST [--to CLOCK] [COUNT...]
+    epochs --clock CLOCK --years FIRST..LAST [--to CLOCK] --log [--max-gap SECONDS]
 
-With no COUNT, it reads one from each line of standard input.
+With no COUNT, it reads one from each line of standard input. With `--log`, it uses the order of
+those lines, and any dates that you know, to rule candidates out.
 
 ## Examples
 A GPS receiver's week number wraps at 1,024:
@@ -57,24 +59,86 @@ candidate gets a line that says so.
 It exits with 1 if it refused some count, after it has listed the others. It exits with 2 for a
 mistake in an option, or if reading or writing failed, and with 141 if its reader closed the pipe.
 
+## Resolving a log
+By itself, each count from a 32-bit millisecond counter has about 29 candidates in four years. But
+these four are in order, at most a week apart, and one was made in March 1999:
+
+    $ cat log.tsv
+    4000000000	start
+    4294000000	disk full
+    100000000	memo	1999-03-01..1999-03-31
+    704800000	stop
+    $ epochs --clock 'epoch=1998-01-01 rate=1000 wrap=2^32' --years 1998..2001 \
+        --log --max-gap 604800 < log.tsv
+    entry      candidates  count       wraps  time                     notes
+    start      1           4000000000  8      1999-03-20T23:28:58.368  -
+    disk full  1           4294000000  8      1999-03-24T09:08:58.368  -
+    memo       1           100000000   9      1999-03-25T13:11:45.664  -
+    stop       1           704800000   9      1999-04-01T13:11:45.664  -
+
+**Entries.** Each line that isn't blank is an entry, in the order that they happened. It has up to
+three fields, separated by tabs: COUNT, NAME and KNOWN. The last two may be empty or absent, and
+spaces around a field are ignored. Names needn't be unique or UTF-8, and are printed byte for byte.
+
+KNOWN is `FIRST..LAST`, with both ends included. Each end is written as an epoch is, and may be on
+one of the clock's fictitious days. One end may be left out, as in `..1999-03-31`, and a lone value
+is both ends. A LAST without a time includes its whole day.
+
+**Readings.** A reading takes one candidate for every entry, so that:
+- each lies within `--years` and its own KNOWN;
+- none is earlier than the one before it, though they may be equal;
+- with `--max-gap`, none is more than SECONDS after the one before it.
+
+SECONDS is written as a rate is, such as `604800` or `1/50`. A fictitious day counts as 24 hours of
+a gap. All comparisons use exact times, and not the rounded ones that are shown.
+
+**What's listed.** Just the candidates that some reading uses are listed, entry by entry, oldest
+first. So if entries have several, not every way to pick among them need be a reading. `entry` is
+the name, or the line number if there's none, and `candidates` is how many are listed for it. An
+empty log gets just the header. Candidates that are ruled out take no time, so 100,000 entries take
+seconds, even if each had billions.
+
+**Refused lines.** A line is refused if it has a bad count, more than three fields, or a KNOWN
+that's malformed, reversed or on a day that the clock doesn't count. It gets one message with its
+line number and isn't listed, and the exit code is 1. It still stands for an entry of which nothing
+is known. So the entries around one refused line may be two gaps apart, around two refused lines
+three gaps, and so on.
+
+**No reading.** If the log has none, only the header is printed, and the exit code is 3, even if
+lines were refused. Those are still reported. One more message gives the first line such that the
+entries up to and including it have no reading. The mistake may be on that line or an earlier one.
+
+`--log` with a COUNT, `--max-gap` without `--log` and a bad SECONDS are mistakes in an option.
+
 ## What's proved
-These hold for every clock, count and range of years, in calls that return.
+These hold for every clock, count, log and range of years, in calls that return.
 
 **Reading.** src/spelling.stet and src/descriptions.stet say what the texts mean.
 - The clock that's searched has exactly the epoch, rate, wrap and fictitious days in `--clock`, and
   the same goes for `--to`. The years and each count have the values that are written.
 - A description, a range of years or a count is refused only if it's wrong, and always if it is.
-- Each COUNT is taken once, in the order given. With none, so is each line that's read from standard
-  input and isn't blank. A count is either listed once, or gets one message on standard error.
+- Without `--log`, each COUNT is taken once, in the order given. With none, so is each line that's
+  read from standard input and isn't blank. A count is either listed once, or gets one message on
+  standard error.
 
 **Finding.**
-- Each time in the range that a count could mean gets exactly one line, and no other time does. A
-  count gets the line that says it has no candidate just when it has none.
+- Without `--log`, each time in the range that a count could mean gets exactly one line, and no
+  other time does. A count gets the line that says it has no candidate just when it has none.
 - Each of a count's lines has a later date and time than the one before. More ticks or more wraps
   always mean a later date and time, and a number of ticks has only one.
 - A candidate is exactly its number of ticks from the epoch, counting real days and the clock's
   fictitious ones. Its date is a real Gregorian day or one that was listed as fictitious.
 - Ticks come back unchanged from a date on their own clock.
+
+**Logs.** src/logs.stet says what a line means, and src/readings.stet what a reading is.
+- Each line that isn't blank is taken once, in order. It's refused only if it's wrong, and always if
+  it is. Otherwise its count, name and KNOWN are the ones that are written, and so is SECONDS.
+- A candidate gets a line just when some reading of the whole log uses it, and then exactly one.
+  Entries come in order, and each has at least one line. `entry` and `candidates` are as above.
+- A reading is defined in ticks. That's the same as comparing the exact dates and times, with 24
+  hours for a fictitious day, and one more gap for each refused line.
+- If there's no reading, no entry is listed, and the line that's found is the first with none.
+- There are as many messages as refused lines, and one more if there's no reading.
 
 **Printing.**
 - A line shows the count as it was written, its wraps, its date, and its time of day rounded down to
@@ -88,7 +152,8 @@ These hold for every clock, count and range of years, in calls that return.
 - Nothing goes to standard output but the help, the header and these lines. The header and each
   candidate's line do go there.
 - The exit code is 2 if an option is wrong, or if reading or writing reports a failure.
-  Otherwise a run that lists counts exits with 1 if it refused one, and with 0 if it didn't.
+  Otherwise it's 3 for a log with no reading. Any other run that lists counts or a log exits with 1
+  if it refused a count or a line, and with 0 if it didn't.
 
 The proofs rely on the claims of Stet's own libraries, for big numbers, dates and text. No index,
 conversion or arithmetic in this program's own code can panic, short of 2^63 lines of input. The
@@ -101,13 +166,17 @@ checks that it divides evenly, and would panic before it printed a wrong amount.
 
 ## What's only tested
 - Splitting the command line into options, and standard input into lines. Stet's libraries do both.
+- Collecting a log's lines into one list. The proofs about a log start from that list.
 - That the line which says a count has no candidate is handed to standard output. Its text, and when
   it's made, are proved.
 - The header, the wording and line numbers of error messages, and that times and fractions are in
   their shortest forms.
+- That candidates which are ruled out take no time.
 
 test/reference.py compares standard output, standard error and the exit code with a separate model,
 on 600 random runs. It draws years up to 10^30 on both sides of zero, epochs that are far away or
 finer than a nanosecond, counts that are negative or refused, each way to write a number, and both
-ways to give counts. test/large.sh tries long lists and a count of 20,000 digits.
-test/lost_output.py checks the exit code when each kind of output can't be written.
+ways to give counts. It does the same on 800 random logs, where the model tries every pair of
+neighbors' candidates, and only the messages' line numbers are compared. test/large.sh tries long
+lists, a count of 20,000 digits and a log of 100,000 entries. test/lost_output.py checks the exit
+code when each kind of output can't be written.
