@@ -42,7 +42,7 @@
   a range of one.
 - A power's exponent is at most 9999. A larger number has to be written in full. 0^0 is 1. Its base
   has no limit, so a very long one can use up the memory and end the run.
-- An option or a clock's field can't be given twice.
+- An option with a value, or a clock's field, can't be given twice. Repeating `--log` does nothing.
 - On standard input, blank lines, spaces around a count and a UTF-8 byte-order mark at the start are
   ignored. A line ends with LF or CR LF, and counts with only a CR between them are refused.
 

@@ -124,6 +124,14 @@ test "a log with no reading lists nothing, and every refused line is reported" w
   })
 }
 
+test "--log may be repeated, but a gap may not" with scenarios {
+  with_tool(() => {
+    expect run_command("{gps_log} --log") == CommandResult { stdout: log_header }
+    expect run_command("{gps_log} --max-gap 1 --max-gap 2")
+      == refusal("--max-gap was given twice (see --help)")
+  })
+}
+
 test "a log can't be given as arguments" with scenarios {
   with_tool(() => {
     expect run_command("{gps_log} 100")
