@@ -1,10 +1,11 @@
 # Notes
 
 ## Open questions
-- **Does a refused line's entry have to fall on a tick?** The ticket says that nothing is known of
-  it, and that its neighbors may be two gaps apart. So it needn't: with one tick a second and a gap
-  of 3/2, they may be 3 seconds apart, and not just 2. That keeps more candidates, and a missed one
-  is the worse mistake.
+- **With `--places`, where does a real time go when it's rounded up to the midnight that begins a
+  fictitious day?** I took it to be the next real day, so 1900-02-28T23:59:59.7 is shown as
+  1900-03-01T00:00:00, with no flag. Showing February 29 would break rule 6, and flagging it would
+  break rule 5. The cost is that 1900-02-29T23:59:59.7 is shown as the same time, with the same
+  amount, and only its flag tells the two apart.
 
 ## Rules that must always hold
 1. Without `--log`, every time in my range of years that a count could mean is listed, and no other.
@@ -17,6 +18,8 @@
 8. With `--log`, a candidate is listed just when some reading of the whole log uses it. None that
    fits what I said is lost, and no reading is favored.
 9. Without `--log` and `--max-gap`, every answer is what it was before they were added.
+10. The time shown and its notes together give me the exact time.
+11. Without `--places`, every answer is what it was before that was added.
 
 ## Other rules
 - A candidate may lie before the epoch. It's listed, with the note "before the epoch".
@@ -25,7 +28,7 @@
 - A negative count's wraps are counted from the count as it's written, so -1 just before the epoch
   has 0 wraps. The same moment as 4294967295, or as a `to_count`, has -1.
 - A restated count isn't flagged if rounding takes it back to the other clock's fictitious day. The
-  flag is about the time that's shown, which is real.
+  flag is about the exact time, which is real.
 - A count is refused if it, or its negative, is at least the wrap value. The counter couldn't have
   held it, so the count or the description is probably wrong.
 - A count with a decimal point is refused. For parts of a tick, describe a faster clock.
@@ -46,6 +49,11 @@
 - On standard input, blank lines, spaces around a count and a UTF-8 byte-order mark at the start are
   ignored. A line ends with LF or CR LF, and counts with only a CR between them are refused.
 
+## Other rules for `--places`
+- N is just one digit, so `03`, `+3` and `0x3` are mistakes.
+- Lines are in the order of their exact times, and two candidates that round to the same time are
+  both listed. A real time that's carried past a fictitious day still comes before that day's lines.
+
 ## Other rules for a log
 - Candidates that are ruled out cost no time, so 100,000 entries take seconds.
 - Line numbers count blank lines too. A line of only spaces and tabs is blank, and takes up no gap.
@@ -56,6 +64,8 @@
 - A KNOWN of `..` alone, or with spaces next to its `..`, is malformed.
 - A KNOWN that holds none of its entry's candidates isn't refused. The log then has no reading, as
   it does if an entry has no candidate in the years.
+- A refused line's entry needn't fall on a tick. With one tick a second and a gap of 3/2, its
+  neighbors may be 3 seconds apart, and not just 2.
 - Nothing on a refused line is used, even a KNOWN that's well written. Refused lines before the
   first entry or after the last rule nothing out.
 - SECONDS is positive, as a rate is, so `--max-gap 0` is a mistake.
