@@ -77,7 +77,7 @@ pub spec fn Fraction.is_written_as(self, text: [u8]) -> Bool {
     and value.equals(@numerator.value(), @denominator.value())
 }
 
-// It's written in its lowest terms.
+// It's written in its lowest terms, and as a whole number if it is one.
 pub Fraction is Shown {
   fn text(self) -> Text {
     claim if @numerator.value() >= 0 { @is_written_as(result) }
@@ -86,7 +86,7 @@ pub Fraction is Shown {
       else panic("a factor of a denominator isn't zero")
     (above, below) = (divide_by_factor(@numerator, common), divide_by_factor(@denominator, common))
     proof if @numerator.value() >= 0 { spelling.fraction_reads_back(above.value(), below.value()) }
-    "{above}/{below}"
+    if below.to_int() == some(1) { "{above}" } else { "{above}/{below}" }
   }
 }
 
@@ -124,5 +124,7 @@ test "a fraction is written in its lowest terms" {
   (above, below) = (each(0..=12), each(1..=12))
   scale = Integer.from_int(10).pow(each(0, 40))
   fraction = Fraction { numerator: scale.mul_int(above), denominator: scale.mul_int(below) }
-  expect "{fraction}" == "{above / above.gcd(below)}/{below / above.gcd(below)}"
+  common = above.gcd(below)
+  expect "{fraction}"
+    == if common == below { "{above / below}" } else { "{above / common}/{below / common}" }
 }

@@ -90,9 +90,9 @@ pub spec fn rate_value(text: [u8]) -> (Int, Int)? {
   if ticks > 0 and seconds > 0 { (ticks, seconds) } else { none }
 }
 
-// The number that N/D stands for.
+// The number that N/D, or a lone N, stands for.
 pub spec fn fraction_value(text: [u8]) -> Ratio? {
   (above, below) = text.cut('/')
-  denominator = try decimal_value(try below)
+  denominator = if below is some(number) { try decimal_value(number) } else { 1 }
   if denominator > 0 { Ratio { numerator: try decimal_value(above), denominator } } else { none }
 }

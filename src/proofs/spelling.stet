@@ -57,6 +57,7 @@ pub proof fn fraction_reads_back(numerator: Int, denominator: Int) {
   require numerator >= 0, denominator > 0
   claim fraction_value(decimal(numerator) + "/" + decimal(denominator))
     == some(Ratio { numerator, denominator })
+  claim fraction_value(decimal(numerator)) == some(Ratio { numerator, denominator: 1 })
 }
 
 pub proof fn date_ends_before_t(date: [u8], rest: [u8]) {
