@@ -71,3 +71,13 @@ pub fn Calendar.date_at(self, position: Integer) -> Date {
   proof real_day_is_between(self, date, passed)
   date
 }
+
+// The date at the midnight that ends this day. A real day leads to the next real one, even if a
+// fictitious day is counted in between, and a fictitious day to whichever is counted next.
+pub fn Calendar.day_after(self, date: Date) -> Date {
+  if date.is_real() {
+    dates.real_date(date.real_days_before().add_int(1))
+  } else {
+    @date_at(@days_before(date).add_int(1))
+  }
+}

@@ -115,6 +115,11 @@ pub fn Fraction.round_down(self) -> Rounded {
   Rounded { whole: division.quotient, dropped }
 }
 
+// The nearest whole number, or the larger one if two are as near.
+pub fn Fraction.nearest(self) -> Integer {
+  divide(@numerator.mul_int(2).add(@denominator), @denominator.mul_int(2)).quotient
+}
+
 test "division rounds down on both sides of zero" {
   expect divide_by_int(Integer.from_int(7), 3) == (Integer.from_int(2), 1)
   expect divide_by_int(Integer.from_int(-7), 3) == (Integer.from_int(-3), 2)

@@ -1,0 +1,27 @@
+import ./helpers { date, fraction }
+
+// Rounds this many milliseconds into the last day of 1999.
+fn rounded(milliseconds: Int, places: Places) -> RoundedTime {
+  instant = Instant { date: date(1999, 12, 31), seconds: fraction(milliseconds, 1000) }
+  to_nearest(instant, places, Calendar([]))
+}
+
+test "a time goes to the nearest unit, and a tie to the later one" {
+  (milliseconds, places, units, added) = each(
+    (1499, 0, 1, "-499/1000"),
+    (1500, 0, 2, "1/2"),
+    (2500, 0, 3, "1/2"),
+    (1004, 2, 100, "-1/250"),
+    (1005, 2, 101, "1/200"),
+    (1005, 3, 1005, "0"),
+    (86_399_949, 1, 863_999, "-49/1000"),
+    (86_399_999, 9, 86_399_999_000_000, "0"),
+  )
+  time = rounded(milliseconds, places)
+  expect time.date == date(1999, 12, 31) and time.units == units and "{time.added}" == added
+}
+
+test "rounding up to midnight carries into the date" {
+  time = rounded(86_399_995, each(0..=2))
+  expect time.date == date(2000, 1, 1) and time.units == 0 and "{time.added}" == "1/200"
+}
