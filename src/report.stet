@@ -1,17 +1,25 @@
 // Writes candidates as lines of tab-separated columns.
 import big { Integer }
+import ./calendars { Calendar }
 import ./chains { Range }
 import ./clocks { Instant, LegacyClock }
 import ./exact { Fraction, Rounded }
 import ./logs { Entry }
 import ./restate
+import ./rounding { Places }
 import ./search { Candidate, Candidates, Search }
 import ./spelling
 
 const nanoseconds_per_second = 1_000_000_000
 
-// `target` is the clock to restate the candidates on, if there is one.
-pub data Report { search: Search, target: LegacyClock?, is_log: Bool = false }
+// `target` is the clock to restate the candidates on, if there is one. Without `places`, times are
+// rounded down to the nanosecond.
+pub data Report {
+  search: Search,
+  target: LegacyClock?,
+  is_log: Bool = false,
+  places: Places? = none,
+}
 
 fn Report.header(self) -> Text {
   entry = if @is_log { "entry\tcandidates\t" } else { "" }
@@ -35,6 +43,15 @@ fn nanoseconds_since_midnight(instant: Instant) -> Rounded {
   instant.seconds.mul(Fraction.whole(Integer.from_int(nanoseconds_per_second))).round_down()
 }
 
+fn whole_time_of_day(seconds: Int) -> Text {
+  proved require 0 <= seconds < 24 * 60 * 60
+  claim spelling.whole_seconds_value(result) == some(seconds)
+
+  (hour, minute, second) = (seconds / 3600, seconds / 60 % 60, seconds % 60)
+  proof spelling.whole_seconds_read_back(hour, minute, second)
+  "{hour.zero_pad(2)}:{minute.zero_pad(2)}:{second.zero_pad(2)}"
+}
+
 fn time_of_day(since_midnight: Integer) -> Text {
   proved require 0 <= since_midnight.value() < 24 * 60 * 60 * 1_000_000_000
   claim spelling.time_value(result) is some(seconds)
@@ -42,14 +59,19 @@ fn time_of_day(since_midnight: Integer) -> Text {
 
   total = since_midnight.to_int() else panic("a day's nanoseconds fit in an Int")
   (seconds, nanoseconds) = (total / nanoseconds_per_second, total % nanoseconds_per_second)
-  (hour, minute, second) = (seconds / 3600, seconds / 60 % 60, seconds % 60)
-  whole = "{hour.zero_pad(2)}:{minute.zero_pad(2)}:{second.zero_pad(2)}"
-  proof spelling.whole_seconds_read_back(hour, minute, second)
+  whole = whole_time_of_day(seconds)
   if nanoseconds == 0 { return whole }
   nine_places = nanoseconds.zero_pad(9)
   places = nine_places.trim_end_chars("0")
   proof spelling.time_reads_back(whole, seconds, nanoseconds, places.size)
   "{whole}.{places}"
+}
+
+// Each of the units is a 1 in the last place.
+fn time_of_day_to_places(units: Int, places: Places) -> Text {
+  per_second = Int(10).pow(places)
+  whole = whole_time_of_day(units / per_second)
+  if places == 0 { whole } else { "{whole}.{(units % per_second).zero_pad(places)}" }
 }
 
 // Whether the text is the instant's date, a T, and its time of day in whole nanoseconds.
@@ -65,11 +87,12 @@ spec fn exact_nanoseconds(instant: Instant) -> (Int, Int) {
   (instant.seconds.numerator.value() * 1_000_000_000, instant.seconds.denominator.value())
 }
 
-// A note on rounding holds the part of a nanosecond, or of a tick, that was dropped.
+// A note on rounding holds the nanoseconds, or the part of a tick, that were dropped or added.
 type Note =
   | fictitious_day
   | before_the_epoch
-  | time_rounded(Fraction)
+  | time_rounded_down(Fraction)
+  | time_rounded_up(Fraction)
   | count_rounded(Fraction)
   | no_such_day
   | no_candidate
@@ -85,8 +108,10 @@ fn Note.text(self) -> Text {
   claim match self {
     :fictitious_day => result == "fictitious day"
     :before_the_epoch => result == "before the epoch"
-    :time_rounded(dropped) =>
+    :time_rounded_down(dropped) =>
       dropped.numerator.value() < 0 or has_amount(result, "time rounded down by ", dropped, " ns")
+    :time_rounded_up(added) =>
+      added.numerator.value() < 0 or has_amount(result, "time rounded up by ", added, " ns")
     :count_rounded(dropped) => dropped.numerator.value() < 0
       or has_amount(result, "to_count rounded down by ", dropped, " tick")
     :no_such_day => result == "the other clock has no such day"
@@ -96,7 +121,8 @@ fn Note.text(self) -> Text {
   match self {
     :fictitious_day => "fictitious day"
     :before_the_epoch => "before the epoch"
-    :time_rounded(dropped) => "time rounded down by {dropped} ns"
+    :time_rounded_down(dropped) => "time rounded down by {dropped} ns"
+    :time_rounded_up(added) => "time rounded up by {added} ns"
     :count_rounded(dropped) => "to_count rounded down by {dropped} tick"
     :no_such_day => "the other clock has no such day"
     :no_candidate => "no candidate in these years"
@@ -127,37 +153,75 @@ spec fn is_dropped_from(amount: Fraction, numerator: Int, denominator: Int) -> B
     and amount.numerator.value() > 0
 }
 
-// The columns `wraps` and `time`, and their notes.
-fn time_part(candidate: Candidate) -> Line {
-  spec nanoseconds = exact_nanoseconds(candidate.instant)
+// The column `time`, and its note if it was rounded.
+data Timestamp { text: Text, note: Note? }
 
-  claim result.columns.size == 2
-  claim result.columns[0] == signed_decimal(candidate.wraps.value())
-  claim is_timestamp(result.columns[1], candidate.instant)
+spec fn Timestamp.is_rounded_down_from(self, instant: Instant) -> Bool {
+  (numerator, denominator) = exact_nanoseconds(instant)
+  is_timestamp(@text, instant)
+    and if numerator.floor_mod(denominator) == 0 {
+      @note is none
+    } else {
+      @note is some(:time_rounded_down(amount)) and is_dropped_from(amount, numerator, denominator)
+    }
+}
 
-  // Each note is there exactly when it's due, and there are no others.
-  claim result.notes.has(:fictitious_day) == not candidate.instant.date.exists()
-  claim result.notes.has(:before_the_epoch) == (candidate.ticks.value() < 0)
-  claim result.notes.count(note => note is :time_rounded(_))
-    == Int(nanoseconds.0.floor_mod(nanoseconds.1) != 0)
-  claim every note in result.notes {
-    note is :fictitious_day | :before_the_epoch
-      or (note is :time_rounded(amount) and is_dropped_from(amount, nanoseconds.0, nanoseconds.1))
-  }
+fn timestamp_rounded_down(instant: Instant) -> Timestamp {
+  spec nanoseconds = exact_nanoseconds(instant)
+  claim result.is_rounded_down_from(instant)
 
-  instant = candidate.instant
   time = nanoseconds_since_midnight(instant)
   proof exact.rounding_is_unique(time, nanoseconds.0, nanoseconds.1)
   (date_text, time_text) = ("{instant.date}", time_of_day(time.whole))
   proof spelling.date_ends_before_t(date_text, time_text)
-  var notes = List<Note>()
-  if not instant.date.is_real() { notes.push(:fictitious_day) }
-  if candidate.ticks.sign() < 0 { notes.push(:before_the_epoch) }
-  if not time.dropped.numerator.is_zero() { notes.push(:time_rounded(time.dropped)) }
-  Line {
-    columns: ["{candidate.wraps}".into_bytes(), "{date_text}T{time_text}".into_bytes()],
-    notes,
+  Timestamp {
+    text: "{date_text}T{time_text}",
+    note: if time.dropped.numerator.is_zero() { none } else { :time_rounded_down(time.dropped) },
   }
+}
+
+fn nearest_timestamp(instant: Instant, places: Places, calendar: Calendar) -> Timestamp {
+  time = rounding.to_nearest(instant, places, calendar)
+  amount = Fraction {
+    numerator: time.added.numerator.abs().mul_int(nanoseconds_per_second),
+    denominator: time.added.denominator,
+  }
+
+  Timestamp {
+    text: "{time.date}T{time_of_day_to_places(time.units, places)}",
+    note: match time.added.numerator.sign() {
+      0 => none
+      1 => :time_rounded_up(amount)
+      else => :time_rounded_down(amount)
+    },
+  }
+}
+
+fn Report.timestamp(self, instant: Instant) -> Timestamp {
+  places = @places else return timestamp_rounded_down(instant)
+  nearest_timestamp(instant, places, @search.clock.calendar)
+}
+
+// The columns `wraps` and `time`, and their notes. The flags go by the exact time.
+fn Report.time_part(self, candidate: Candidate) -> Line {
+  spec shown = @timestamp(candidate.instant)
+
+  claim result.columns.size == 2
+  claim result.columns[0] == signed_decimal(candidate.wraps.value())
+  claim result.columns[1] == shown.text
+
+  // Each note is there exactly when it's due, and there are no others.
+  claim result.notes.has(:fictitious_day) == not candidate.instant.date.exists()
+  claim result.notes.has(:before_the_epoch) == (candidate.ticks.value() < 0)
+  claim result.notes.filter(note => note is not (:fictitious_day | :before_the_epoch))
+    == if shown.note is some(note) { [note] } else { [] }
+
+  Timestamp { text, note } = @timestamp(candidate.instant)
+  var notes = List<Note>()
+  if not candidate.instant.date.is_real() { notes.push(:fictitious_day) }
+  if candidate.ticks.sign() < 0 { notes.push(:before_the_epoch) }
+  if take note is some(rounded) { notes.push(rounded) }
+  Line { columns: ["{candidate.wraps}".into_bytes(), text.into_bytes()], notes }
 }
 
 // Whether the columns are what the counter shows after this many ticks, and how often it wrapped.
@@ -209,7 +273,7 @@ fn reading_part(target: LegacyClock, instant: Instant) -> Line {
 
 // `label` is all that comes before the column `wraps`.
 fn Report.candidate_line(self, label: [u8], candidate: Candidate) -> Line {
-  spec time = time_part(candidate)
+  spec time = @time_part(candidate)
   claim result.columns.size > 0 and result.columns[0] == label
   claim if @target is some(target) {
     reading = reading_part(target, candidate.instant)
@@ -220,7 +284,7 @@ fn Report.candidate_line(self, label: [u8], candidate: Candidate) -> Line {
   }
 
   var line = Line { columns: [label] }
-  line.append(time_part(candidate))
+  line.append(@time_part(candidate))
   if @target is some(target) { line.append(reading_part(target, candidate.instant)) }
   line
 }

@@ -1,8 +1,8 @@
 import ./notation
 
-fn lines(clock: Str, years: Str, count: Str, to: Str? = none) -> Text {
+fn lines(clock: Str, years: Str, count: Str, to: Str? = none, places: Places? = none) -> Text {
   search = Search(notation.read_clock(clock), notation.read_years(years))
-  report = Report { search, target: to.map(text => notation.read_clock(text)) }
+  report = Report { search, target: to.map(text => notation.read_clock(text)), places }
   var output = List<u8>()
   report.write_count(count, notation.read_count(count, search.clock), text => output.extend(text))
   output.utf8_lossy()
@@ -85,6 +85,46 @@ test "a line may have every note at once, in a fixed order" {
   expect lines(thirds, "1900", "-1", to: spreadsheet)
     == "-1\t0\t1900-02-29T23:59:59.666666666\t60\t0\t{notes}; "
       + "to_count rounded down by 259199/259200 tick\n"
+}
+
+test "a time has just the places that were asked for, zeros included" {
+  (places, time) = each((0, "07"), (1, "07.0"), (3, "07.000"), (9, "07.000000000"))
+  expect lines(unix, "1970", "7", places: places) == "7\t0\t1970-01-01T00:00:{time}\t-\n"
+}
+
+const tenths = "epoch=1900-03-01 rate=10 wrap=none fictitious=1900-02-29,1900-02-30"
+const rounded_up = "time rounded up by 300000000 ns"
+
+test "a real time is never rounded onto a fictitious day" {
+  expect lines(tenths, "1900", "-1728003", places: 0)
+    == "-1728003\t0\t1900-03-01T00:00:00\tbefore the epoch; {rounded_up}\n"
+}
+
+test "a fictitious day keeps its flag when it's rounded up to the next day" {
+  (count, day) = each(("-864003", "02-30"), ("-3", "03-01"))
+  expect lines(tenths, "1900", count, places: 0)
+    == "{count}\t0\t1900-{day}T00:00:00\tfictitious day; before the epoch; {rounded_up}\n"
+}
+
+test "the other clock goes by the exact day, and not by the one that's shown" {
+  notes = "fictitious day; before the epoch; {rounded_up}; the other clock has no such day"
+  expect lines(tenths, "1900", "-3", to: unix, places: 0)
+    == "-3\t0\t1900-03-01T00:00:00\t-\t-\t{notes}\n"
+}
+
+test "the years go by the exact time, and not by the one that's shown" {
+  clock = "epoch=2000-01-01 rate=10 wrap=none"
+  expect lines(clock, "1999", "-3", places: 0)
+    == "-3\t0\t2000-01-01T00:00:00\tbefore the epoch; {rounded_up}\n"
+  expect lines(clock, "2000", "-3", places: 0) == "-3\t-\t-\tno candidate in these years\n"
+}
+
+test "half a nanosecond is a tie at nine places, and any less isn't" {
+  clock = "epoch=1970-01-01 rate=10^12 wrap=none"
+  expect lines(clock, "1970", "500", places: 9)
+    == "500\t0\t1970-01-01T00:00:00.000000001\ttime rounded up by 1/2 ns\n"
+  expect lines(clock, "1970", "499", places: 9)
+    == "499\t0\t1970-01-01T00:00:00.000000000\ttime rounded down by 499/1000 ns\n"
 }
 
 data Full {}
