@@ -24,6 +24,11 @@ import ./spelling
 // wrap        the value at which the counter goes back to zero, or none
 // fictitious  days that it counted but that never existed, if any, with commas between them
 //
+// Times are rounded down to the nanosecond. With --places N, they're rounded to the nearest N
+// decimal places instead, and a tie goes to the later time. A note gives the exact amount, and the
+// other notes and columns go by the exact time. For example, this shows 1971-01-01T00:18:12.267:
+//   epochs --clock 'epoch=1971-01-01 rate=60 wrap=2^32' --years 1971 --places 3 0x10000
+//
 // With --log, each line of standard input that isn't blank is an entry, in the order that they
 // happened. It has a COUNT, and may have a NAME and then a KNOWN, with tabs between them. KNOWN is
 // FIRST..LAST, with both ends included and written as an epoch is, even on a fictitious day. One
@@ -45,6 +50,7 @@ data Options {
   clock: Text,     // the clock that made the counts
   years: Text,     // the plausible years, with both ends included
   to: Text?,       // another clock, to restate each candidate on
+  places: Text?,   // show times to the nearest N decimal places of a second, from 0 to 9
   log: Bool,       // read a log, and list the candidates that fit all of it
   max_gap: Text?,  // the most time from one entry until the next, written as a rate is
   counts: List<Text>,
@@ -54,6 +60,7 @@ Options is cli.Cli {
   clock as "--clock CLOCK",
   years as "--years FIRST..LAST",
   to as "--to CLOCK",
+  places as "--places N",
   max_gap as "--max-gap SECONDS",
   counts as "COUNT"
 }
@@ -74,15 +81,17 @@ spec fn Options.are_valid(self) -> Bool {
   descriptions.is_valid(@clock)
     and spelling.years_value(@years) is not none
     and (@to is none or descriptions.is_valid(@to else ""))
+    and (@places is none or spelling.places_value(@places else "") is not none)
     and (if @log { @counts.is_empty() } else { @max_gap is none })
     and (@max_gap is none or spelling.rate_value(@max_gap else "") is not none)
 }
 
-// Whether the report has the clock, the years and the other clock that the user wrote.
+// Whether the report has the clock, the years, the other clock and the places that the user wrote.
 spec fn Options.ask_for(self, report: Report) -> Bool {
   years = report.search.years
   descriptions.describes(@clock, report.search.clock)
     and report.is_log == @log
+    and report.places == spelling.places_value(@places else "")
     and spelling.years_value(@years) == some((years.first.value(), years.last.value()))
     and if @to is some(description) {
       report.target is some(target) and descriptions.describes(description, target)
@@ -269,11 +278,15 @@ fn run(options: Options) -> u8 {
   clock = notation.read_clock(options.clock) catch e { fail in_option("--clock", e) }
   years = notation.read_years(options.years) catch e { fail in_option("--years", e) }
   target = options.to.map(text => notation.read_clock(text)) catch e { fail in_option("--to", e) }
+  places = options.places.map(text => notation.read_places(text)) catch e {
+    fail in_option("--places", e)
+  }
+
   max_gap = options.max_gap.map(text => notation.read_gap(text)) catch e {
     fail in_option("--max-gap", e)
   }
 
-  report = Report { search: Search(clock, years), target, is_log: options.log }
+  report = Report { search: Search(clock, years), target, is_log: options.log, places }
   var exit_code: u8 = 0
   io.with_stdout(write => {
     report.write_header(write)

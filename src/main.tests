@@ -220,3 +220,104 @@ test "a gap needs a log, and is written as a rate is" with scenarios {
     expect run_command("{gps_log} --max-gap 0x10/2^3") == CommandResult { stdout: log_header }
   })
 }
+
+const sixty_hertz = "--clock 'epoch=1971-01-01 rate=60 wrap=2^32'"
+
+test "with 0 places, a time is shown to the nearest second" with scenarios {
+  stdout = """
+    {header}0x10000\t0\t1971-01-01T00:18:12\ttime rounded down by 800000000/3 ns
+    0x10000\t1\t1973-04-08T12:24:41\ttime rounded up by 1400000000/3 ns
+
+    """
+  with_tool(() => {
+    expect run_command("{sixty_hertz} --years 1971..1974 --places 0 0x10000")
+      == CommandResult { stdout }
+  })
+}
+
+test "an NTP stamp comes out as the millisecond that it was made at" with scenarios {
+  command = "--clock 'epoch=1900-01-01 rate=2^32 wrap=2^64' --years 1990..2010 --places 3"
+  count = "13474288224551147929"
+  stdout = "{header}{count}\t0\t1999-06-01T12:00:00.100\ttime rounded up by 1171875/8388608 ns\n"
+  with_tool(() => {
+    expect run_command("{command} {count}") == CommandResult { stdout }
+  })
+}
+
+test "a tie goes to the later time, even before the epoch" with scenarios {
+  command = "--clock 'epoch=1970-01-01 rate=1000 wrap=none' --years 1969..1970 --places 2"
+  stdout = """
+    {header}1000\t0\t1970-01-01T00:00:01.00\t-
+    1005\t0\t1970-01-01T00:00:01.01\ttime rounded up by 5000000 ns
+    1004\t0\t1970-01-01T00:00:01.00\ttime rounded down by 4000000 ns
+    3599995\t0\t1970-01-01T01:00:00.00\ttime rounded up by 5000000 ns
+    -1015\t0\t1969-12-31T23:59:58.99\tbefore the epoch; time rounded up by 5000000 ns
+
+    """
+  with_tool(() => {
+    expect run_command(command, input: "1000\n1005\n1004\n3599995\n-1015\n")
+      == CommandResult { stdout }
+  })
+}
+
+test "rounding carries into the date, but not into to_count" with scenarios {
+  command = "--clock 'epoch=1998-01-01 rate=1000 wrap=none'"
+    + " --to 'epoch=1970-01-01 rate=1 wrap=2^32' --years 1998 --places 0 6393599700"
+  notes = "time rounded up by 300000000 ns; to_count rounded down by 7/10 tick"
+  stdout = """
+    count\twraps\ttime\tto_count\tto_wraps\tnotes
+    6393599700\t0\t1998-03-16T00:00:00\t890006399\t0\t{notes}
+
+    """
+  with_tool(() => { expect run_command(command) == CommandResult { stdout } })
+}
+
+test "nine places are rounded to the nearest, and keep their zeros" with scenarios {
+  stdout = """
+    {header}1\t0\t1971-01-01T00:00:00.016666667\ttime rounded up by 1/3 ns
+    2\t0\t1971-01-01T00:00:00.033333333\ttime rounded down by 1/3 ns
+    60\t0\t1971-01-01T00:00:01.000000000\t-
+
+    """
+  with_tool(() => {
+    expect run_command("{sixty_hertz} --years 1971 --places 9 1 2 60") == CommandResult { stdout }
+  })
+}
+
+test "a log's times are rounded too" with scenarios {
+  command = "--clock 'epoch=1998-01-01 rate=1000 wrap=2^32' --years 1998..2001 --log"
+    + " --max-gap 604800 --places 0"
+  note = "time rounded"
+  stdout = """
+    {log_header}disk full\t1\t4294000000\t8\t1999-03-24T09:08:58\t{note} down by 368000000 ns
+    memo\t1\t100000000\t9\t1999-03-25T13:11:46\t{note} up by 336000000 ns
+
+    """
+  with_tool(() => {
+    expect run_command(command, input: "4294000000\tdisk full\n100000000\tmemo\t1999-03-25\n")
+      == CommandResult { stdout }
+  })
+}
+
+test "candidates that round to the same time are all listed" with scenarios {
+  command = "--clock 'epoch=1970-01-01 rate=10 wrap=2' --years 1970 --log --places 0"
+  stdout = """
+    {log_header}a\t2\t0\t0\t1970-01-01T00:00:00\t-
+    a\t2\t0\t1\t1970-01-01T00:00:00\ttime rounded down by 200000000 ns
+
+    """
+  with_tool(() => {
+    expect run_command(command, input: "0\ta\t..1970-01-01T00:00:00.3\n")
+      == CommandResult { stdout }
+  })
+}
+
+test "the places are one digit, and are given once" with scenarios {
+  places = each("10", "-1", "ms", "x", "03", "+3", "0x3", " 3", "")
+  with_tool(() => {
+    expect run_command("{sixty_hertz} --years 1971 --places '{places}' 1")
+      == refusal("--places: '{places}' isn't one digit, from 0 to 9")
+    expect run_command("{sixty_hertz} --years 1971 --places 3 --places 3 1")
+      == refusal("--places was given twice (see --help)")
+  })
+}

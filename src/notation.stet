@@ -10,6 +10,7 @@ import ./dates { Date }
 import ./descriptions
 import ./exact { Fraction, Positive }
 import ./periods { End, Period }
+import ./rounding { Places }
 import ./search { Years }
 import ./spelling
 
@@ -362,4 +363,12 @@ pub fn read_gap(text: Str) -> Fraction {
   ratio = read_rate(text)
     else fail mistake("'{text}' isn't a positive whole number or a fraction like 1/50")
   Fraction { numerator: ratio.ticks, denominator: ratio.seconds }
+}
+
+pub fn read_places(text: Str) -> Places {
+  claim succeeds == (spelling.places_value(text) is not none)
+  claim if succeeds { spelling.places_value(text) == some(result) }
+
+  if text.size == 1 and text.parse_digits(10) is some(digit) { return digit }
+  fail mistake("'{text}' isn't one digit, from 0 to 9")
 }

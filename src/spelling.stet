@@ -90,6 +90,11 @@ pub spec fn rate_value(text: [u8]) -> (Int, Int)? {
   if ticks > 0 and seconds > 0 { (ticks, seconds) } else { none }
 }
 
+// A number of decimal places is one digit.
+pub spec fn places_value(text: [u8]) -> Int? {
+  if text.size == 1 { decimal_value(text) } else { none }
+}
+
 // The number that N/D, or a lone N, stands for.
 pub spec fn fraction_value(text: [u8]) -> Ratio? {
   (above, below) = text.cut('/')
