@@ -6,6 +6,15 @@ unix='epoch=1970-01-01 rate=1 wrap=2^32'
 seq 200000 | "$PROGRAM" --clock "$unix" --to "$unix" --years 1970..2200 > out
 test "$(awk 'NR > 1 && $1 == $4 && $2 == $5' out | wc -l)" -eq 400000
 
+# Each time and its note give back the count, for all the milliseconds of 200 seconds.
+seq 0 199999 | "$PROGRAM" --clock 'epoch=1970-01-01 rate=1000 wrap=none' --years 1970 \
+  --places 0 > out
+test "$(awk 'NR > 1 {
+  split($3, time, ":")
+  added = ($6 == "up" ? $8 : -$8) / 1000000
+  if ((time[2] * 60 + time[3]) * 1000 - added == $1 && -500 < added && added <= 500) print
+}' out | wc -l)" -eq 200000
+
 # A counter that starts again at each midnight has a candidate on each day of 1,200 years.
 "$PROGRAM" --clock 'epoch=1970-01-01 rate=1 wrap=86400' --years 1200..2399 0 > out
 test "$(wc -l < out)" -eq $((1 + 3 * 146097))
@@ -17,6 +26,11 @@ days='epoch=0000-01-01 rate=1/86400 wrap=none'
 "$PROGRAM" --clock "$days" --to "$days" --years "400$zeros" "146097$zeros" > out
 test "$(tail -n 1 out | cut -f 3)" = "400$zeros-01-01T00:00:00"
 test "$(tail -n 1 out | cut -f 4)" = "146097$zeros"
+
+# Rounding up carries into such a year too.
+tenths="epoch=400$zeros-01-01 rate=10 wrap=none"
+"$PROGRAM" --clock "$tenths" --years "0..400$zeros" --places 0 -1 > out
+test "$(tail -n 1 out | cut -f 3)" = "400$zeros-01-01T00:00:00"
 
 # Each of 100,000 entries has billions of candidates, and only the last one's date settles them.
 fast='epoch=1970-01-01 rate=10^6 wrap=2^16'

@@ -1,5 +1,6 @@
 #!/usr/bin/env python3
 """Compares all that the built program prints, and its exit code, with a slow model."""
+import bisect
 import calendar
 import collections
 import os
@@ -11,6 +12,7 @@ from fractions import Fraction
 DAY = 86400
 RUNS = 600
 LOG_RUNS = 800
+PLACES_RUNS = 600  # of each kind
 MALFORMED_COUNTS = ["60.5", "1e3", "+1", "0x", "0o8", "1,000", "2^-1", "0x2^3", "1 2", "ten"]
 rng = random.Random(1900)
 seen = collections.Counter()
@@ -26,10 +28,14 @@ def day_text(day):
     return f"{'-' * (year < 0)}{abs(year):04}-{month:02}-{number:02}"
 
 
-def time_text(units, places):
+def padded_time_text(units, places):
     seconds, part = divmod(units, 10**places)
-    text = f"{seconds // 3600:02}:{seconds // 60 % 60:02}:{seconds % 60:02}.{part:0{places}}"
-    return text.rstrip("0").rstrip(".")
+    text = f"{seconds // 3600:02}:{seconds // 60 % 60:02}:{seconds % 60:02}"
+    return f"{text}.{part:0{places}}" if places else text
+
+
+def time_text(units, places):
+    return padded_time_text(units, places).rstrip("0").rstrip(".")
 
 
 def number_text(number):
@@ -123,17 +129,41 @@ class Clock:
                 yield wraps, ticks, days[index], seconds
 
 
-def expected_lines(source, target, years, count):
-    for wraps, ticks, day, seconds in source.moments(count, years):
+def shown_time(clock, day, seconds, places):
+    """Returns the column `time`, and the nanoseconds that rounding added to it."""
+    if places is None:
         nanoseconds, dropped = divmod(seconds * 10**9, 1)
-        columns = [wraps, f"{day_text(day)}T{time_text(nanoseconds, 9)}"]
+        return f"{day_text(day)}T{time_text(nanoseconds, 9)}", -dropped
+
+    exact = seconds * 10**places
+    units = min(exact // 1 + 1, exact // 1, key=lambda near: abs(near - exact))
+    added = (units - exact) * 10 ** (9 - places)
+    is_carried = units == DAY * 10**places
+    days = clock.days(day[0]) + clock.days(day[0] + 1)
+    later = days[bisect.bisect(days, day):]
+    seen.update({
+        "a tie": abs(units - exact) == Fraction(1, 2),
+        "a carry into the next year": is_carried and later[0][0] > day[0],
+        "a carry past a fictitious day": is_carried and is_real(day) and not is_real(later[0]),
+        "a carry out of a fictitious day": is_carried and not is_real(day) and is_real(later[0]),
+        "a carry between fictitious days": is_carried and not (is_real(day) or is_real(later[0])),
+    })
+    if is_carried:
+        day, units = next(filter(is_real, later)) if is_real(day) else later[0], 0
+    return f"{day_text(day)}T{padded_time_text(units, places)}", added
+
+
+def expected_lines(source, target, years, count, places):
+    for wraps, ticks, day, seconds in source.moments(count, years):
+        time, added = shown_time(source, day, seconds, places)
+        columns = [wraps, time]
         notes = []
         if not is_real(day):
             notes.append("fictitious day")
         if ticks < 0:
             notes.append("before the epoch")
-        if dropped:
-            notes.append(f"time rounded down by {dropped} ns")
+        if added:
+            notes.append(f"time rounded {'up' if added > 0 else 'down'} by {abs(added)} ns")
         if target and day in target.days(day[0]):
             whole, dropped = divmod(target.ticks_at(day, seconds), 1)
             to_wraps, to_count = divmod(whole, target.wrap) if target.wrap else (0, whole)
@@ -164,7 +194,7 @@ def compare(command, what, actual, expected):
         assert got == wanted, f"{command}\n{what}:\n   got {got}\nwanted {wanted}"
 
 
-def check_one_run():
+def check_one_run(places):
     middle = rng.choice([1900, any_year(), any_year()])
     nearby = range(middle - 2, middle + 3)
     first, last = sorted(rng.choices(nearby, k=2))
@@ -186,7 +216,7 @@ def check_one_run():
         elif is_too_large:
             errors.append(f"{place}{text} doesn't fit a counter that wraps at {source.wrap}")
         else:
-            found = list(expected_lines(source, target, range(first, last + 1), count))
+            found = list(expected_lines(source, target, range(first, last + 1), count, places))
             empty = "-\t" * (4 if target else 2) + "no candidate in these years"
             lines += [f"{text}\t{line}" for line in found or [empty]]
             seen["a count with no candidate"] += not found
@@ -194,6 +224,7 @@ def check_one_run():
     years = f"{first}" if first == last and rng.random() < 0.5 else f"{first}..{last}"
     command = [os.environ["PROGRAM"], "--clock", source.description, "--years", years]
     command += ["--to", target.description] if target else []
+    command += [] if places is None else ["--places", f"{places}"]
     command += [] if is_piped else texts
     piped = "\n".join(texts) + rng.choice(["", "\n"]) if is_piped else "7\n"
     run = subprocess.run(command, input=piped.encode(), capture_output=True)
@@ -250,7 +281,7 @@ def used_times(entries, max_gap):
     return used, None
 
 
-def check_one_log():
+def check_one_log(places):
     middle = rng.choice([1900, any_year()])
     years = range(middle - rng.randint(0, 2), middle + 3)
     source, target = Clock(middle), rng.choice([None, Clock(middle)])
@@ -289,7 +320,7 @@ def check_one_log():
         if not holds:
             refused.append(len(texts))
             continue
-        lines = zip(moments, expected_lines(source, target, years, count))
+        lines = zip(moments, expected_lines(source, target, years, count, places))
         entries.append({
             "line": len(texts), "position": position, "name": name or len(texts), "label": label,
             "times": {
@@ -318,27 +349,30 @@ def check_one_log():
     command = [os.environ["PROGRAM"], "--clock", source.description, "--log"]
     command += ["--years", f"{years[0]}..{years[-1]}"]
     command += ["--to", target.description] if target else []
+    command += [] if places is None else ["--places", f"{places}"]
     if max_gap:
         command += ["--max-gap", "/".join(map(number_text, max_gap.as_integer_ratio()))]
     piped = "".join(text + rng.choice(["\n", "\r\n"]) for text in texts)
     run = subprocess.run(command, input=piped.encode("latin-1"), capture_output=True)
-    places = re.sub(r"(?m)^epochs: line (\d+): .+$", r"\1", run.stderr.decode())
+    numbers = re.sub(r"(?m)^epochs: line (\d+): .+$", r"\1", run.stderr.decode())
     reported = refused + [blamed] * bool(blamed)
-    compare(command + [piped], "the lines that are reported", places, list(map(str, reported)))
+    compare(command + [piped], "the lines that are reported", numbers, list(map(str, reported)))
     compare(command + [piped], "standard output", run.stdout.decode("latin-1"), lines)
     wanted = 3 if blamed else 1 if refused else 0
     assert run.returncode == wanted, f"{command} exited with {run.returncode}"
 
 
-def check_many(check, runs):
+def check_many(checks, runs, places=(None,)):
     seen.clear()
-    for _ in range(runs):
-        check()
+    for run in range(runs):
+        for check in checks:
+            check(places[run % len(places)])
 
     # A change to the draws mustn't quietly stop trying one of these kinds of case.
     for kind, times in seen.items():
         assert times >= 20, f"{kind} was tried only {times} times"
 
 
-check_many(check_one_run, RUNS)
-check_many(check_one_log, LOG_RUNS)
+check_many([check_one_run], RUNS)
+check_many([check_one_log], LOG_RUNS)
+check_many([check_one_run, check_one_log], PLACES_RUNS, places=range(10))
