@@ -117,6 +117,9 @@ pub fn Fraction.round_down(self) -> Rounded {
 
 // The nearest whole number, or the larger one if two are as near.
 pub fn Fraction.nearest(self) -> Integer {
+  spec below = @denominator.value()
+  claim -below < 2 * (result.value() * below - @numerator.value()) <= below
+
   divide(@numerator.mul_int(2).add(@denominator), @denominator.mul_int(2)).quotient
 }
 

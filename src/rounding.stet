@@ -1,4 +1,6 @@
 // Rounds a time to a few decimal places of a second.
+part proofs/rounding
+
 import big { Integer }
 import ./calendars { Calendar }
 import ./clocks { Instant }
@@ -11,8 +13,31 @@ pub type Places = Int where 0 <= it <= 9
 // `added` is the seconds that rounding added, so it's negative if the time was rounded down.
 pub data RoundedTime { date: Date, units: Int, added: Fraction }
 
-// A tie goes to the later time.
+// Whether the time is within half a unit of the instant, and `added` is exactly how far it is from
+// it. Half a unit may be added but not dropped, so a tie goes to the later time.
+pub spec fn RoundedTime.is_nearest_to(
+  self,
+  instant: Instant,
+  places: Places,
+  calendar: Calendar,
+) -> Bool {
+  per_second = Int(10).power(places)
+  (above, below) = (instant.seconds.numerator.value(), instant.seconds.denominator.value())
+  carried = if @date == instant.date { 0 } else { 86_400 * per_second }
+  (@date == instant.date or calendar.leads_to(instant.date, @date))
+    and 0 <= @units < 86_400 * per_second
+    and @added.denominator.value() == per_second * below
+    and @added.numerator.value() == (carried + @units) * below - above * per_second
+    and -below < 2 * @added.numerator.value() <= below
+}
+
 pub fn to_nearest(instant: Instant, places: Places, calendar: Calendar) -> RoundedTime {
+  claim result.is_nearest_to(instant, places, calendar)
+
+  // A real time is never moved to a day that didn't exist.
+  claim if instant.date.exists() { result.date.exists() }
+
+  proof power_grows_with_exponent(10, places, 9)
   per_second = Int(10).pow(places)
   scale = Integer.from_int(per_second)
   nearest = instant.seconds.mul(Fraction.whole(scale)).nearest()
@@ -22,5 +47,24 @@ pub fn to_nearest(instant: Instant, places: Places, calendar: Calendar) -> Round
     RoundedTime { date: calendar.day_after(instant.date), units: 0, added }
   } else {
     RoundedTime { date: instant.date, units, added }
+  }
+}
+
+// No two moments are rounded to the same time by the same amount, unless just one of them is on a
+// fictitious day. So that time, the amount and the flag together give the exact time.
+pub proof fn rounding_loses_nothing(a: Instant, b: Instant, places: Places, calendar: Calendar) {
+  spec x = to_nearest(a, places, calendar)
+  spec y = to_nearest(b, places, calendar)
+
+  require calendar.counts(a.date), calendar.counts(b.date), a.date.exists() == b.date.exists()
+  require x.date == y.date, x.units == y.units, x.added.excess_over(y.added) == 0
+
+  claim a.coincides(b)
+
+  spec a_days = Int(x.date != a.date)
+  spec b_days = Int(y.date != b.date)
+  same_amount_means_same_time(a, a_days, b, b_days, x.units, Int(10).power(places))
+  if a_days == 1 {
+    calendars.day_before_is_unique(calendar, a.date, b.date, x.date)
   }
 }
