@@ -1,12 +1,11 @@
 // Writes candidates as lines of tab-separated columns.
 import big { Integer }
-import ./calendars { Calendar }
 import ./chains { Range }
 import ./clocks { Instant, LegacyClock }
 import ./exact { Fraction, Rounded }
 import ./logs { Entry }
 import ./restate
-import ./rounding { Places }
+import ./rounding { Places, RoundedTime }
 import ./search { Candidate, Candidates, Search }
 import ./spelling
 
@@ -67,10 +66,21 @@ fn time_of_day(since_midnight: Integer) -> Text {
   "{whole}.{places}"
 }
 
-// Each of the units is a 1 in the last place.
+// Whether the text is a time of day with just this many places, and this many units of the last.
+spec fn is_time_to_places(text: [u8], units: Int, places: Places) -> Bool {
+  text.size == (if places == 0 { 8 } else { 9 + places })
+    and spelling.time_value(text) is some(seconds)
+    and seconds.equals(units, Int(10).power(places))
+}
+
 fn time_of_day_to_places(units: Int, places: Places) -> Text {
+  proved require 0 <= units < 24 * 60 * 60 * Int(10).power(places)
+  claim is_time_to_places(result, units, places)
+
+  proof power_grows_with_exponent(10, places, 9)
   per_second = Int(10).pow(places)
   whole = whole_time_of_day(units / per_second)
+  proof if places > 0 { spelling.places_read_back(units % per_second, places) }
   if places == 0 { whole } else { "{whole}.{(units % per_second).zero_pad(places)}" }
 }
 
@@ -180,26 +190,58 @@ fn timestamp_rounded_down(instant: Instant) -> Timestamp {
   }
 }
 
-fn nearest_timestamp(instant: Instant, places: Places, calendar: Calendar) -> Timestamp {
-  time = rounding.to_nearest(instant, places, calendar)
+// Whether the text is the rounded time, and the note says which way it moved and by how much.
+spec fn Timestamp.shows(self, time: RoundedTime, places: Places) -> Bool {
+  (date, some(time_of_day)) = @text.bytes.cut('T') else return false
+  (added, parts) = (time.added.numerator.value() * 1_000_000_000, time.added.denominator.value())
+  time.date.is_written_as(date)
+    and is_time_to_places(time_of_day, time.units, places)
+    and match @note {
+      none => added == 0
+      some(:time_rounded_up(amount)) => is_amount(amount, added, parts)
+      some(:time_rounded_down(amount)) => is_amount(amount, -added, parts)
+      else => false
+    }
+}
+
+spec fn is_amount(amount: Fraction, numerator: Int, denominator: Int) -> Bool {
+  numerator > 0
+    and amount.numerator.value() == numerator
+    and amount.denominator.value() == denominator
+}
+
+fn timestamp_to_places(time: RoundedTime, places: Places) -> Timestamp {
+  proved require 0 <= time.units < 24 * 60 * 60 * Int(10).power(places)
+  claim result.shows(time, places)
+
   amount = Fraction {
     numerator: time.added.numerator.abs().mul_int(nanoseconds_per_second),
     denominator: time.added.denominator,
   }
 
+  (date_text, time_text) = ("{time.date}", time_of_day_to_places(time.units, places))
+  proof spelling.date_ends_before_t(date_text, time_text)
   Timestamp {
-    text: "{time.date}T{time_of_day_to_places(time.units, places)}",
-    note: match time.added.numerator.sign() {
-      0 => none
-      1 => :time_rounded_up(amount)
-      else => :time_rounded_down(amount)
+    text: "{date_text}T{time_text}",
+    note: if time.added.numerator.is_zero() {
+      none
+    } else if time.added.numerator.negative {
+      :time_rounded_down(amount)
+    } else {
+      :time_rounded_up(amount)
     },
   }
 }
 
 fn Report.timestamp(self, instant: Instant) -> Timestamp {
+  claim match @places {
+    none => result.is_rounded_down_from(instant)
+    some(places) =>
+      result.shows(rounding.to_nearest(instant, places, @search.clock.calendar), places)
+  }
+
   places = @places else return timestamp_rounded_down(instant)
-  nearest_timestamp(instant, places, @search.clock.calendar)
+  timestamp_to_places(rounding.to_nearest(instant, places, @search.clock.calendar), places)
 }
 
 // The columns `wraps` and `time`, and their notes. The flags go by the exact time.
