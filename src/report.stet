@@ -77,7 +77,6 @@ fn time_of_day_to_places(units: Int, places: Places) -> Text {
   proved require 0 <= units < 24 * 60 * 60 * Int(10).power(places)
   claim is_time_to_places(result, units, places)
 
-  proof power_grows_with_exponent(10, places, 9)
   per_second = Int(10).pow(places)
   whole = whole_time_of_day(units / per_second)
   proof if places > 0 { spelling.places_read_back(units % per_second, places) }

@@ -56,9 +56,6 @@ pub proof fn time_reads_back(whole: [u8], seconds: Int, nanoseconds: Int, kept: 
 pub proof fn places_read_back(n: Int, places: Int) {
   require 1 <= places <= 9, 0 <= n < Int(10).power(places)
   claim zero_padded(n, places).size == places, decimal_value(zero_padded(n, places)) == some(n)
-
-  power_grows_with_exponent(10, places, 9)
-  number_reads_back(n, places)
 }
 
 pub proof fn fraction_reads_back(numerator: Int, denominator: Int) {
