@@ -6,8 +6,8 @@ that never existed. Leap seconds and time zones are left out.
 
 Build it with `stet release -o out/epochs`, and put out/ on your PATH.
 
-    epochs --clock CLOCK --years FIRST..LAST [--to CLOCK] [COUNT...]
-    epochs --clock CLOCK --years FIRST..LAST [--to CLOCK] --log [--max-gap SECONDS]
+    epochs --clock CLOCK --years FIRST..LAST [--to CLOCK] [--places N] [COUNT...]
+    epochs --clock CLOCK --years FIRST..LAST [--to CLOCK] [--places N] --log [--max-gap SECONDS]
 
 With no COUNT, it reads one from each line of standard input. With `--log`, it uses the order of
 those lines, and any dates that you know, to rule candidates out.
@@ -52,12 +52,33 @@ of them, and the year before 1 is 0, so 4714 BC is `-4713`.
 ## Output
 The columns are separated by tabs, and a dash stands for nothing. `wraps` is how many times the wrap
 value has to be added to the count, as it's written, to give the ticks since the epoch. `to_wraps`
-is the same for `to_count` on the other clock. Times are rounded down to the nanosecond, and
-`to_count` to a whole tick. The notes give the exact amount that was dropped. A count with no
-candidate gets a line that says so.
+is the same for `to_count` on the other clock. Without `--places`, times are rounded down to the
+nanosecond. `to_count` is rounded down to a whole tick. The notes give the exact amount that was
+dropped. A count with no candidate gets a line that says so.
 
 It exits with 1 if it refused some count, after it has listed the others. It exits with 2 for a
 mistake in an option, or if reading or writing failed, and with 141 if its reader closed the pipe.
+
+## Showing fewer places
+`--places N` rounds each time to the nearest N decimal places of a second. N is one digit, 0 to 9,
+and anything else is a mistake in an option. Here are the same 60 Hz times in whole seconds:
+
+    $ epochs --clock 'epoch=1971-01-01 rate=60 wrap=2^32' --years 1971..1974 --places 0 0x10000
+    count    wraps  time                 notes
+    0x10000  0      1971-01-01T00:18:12  time rounded down by 800000000/3 ns
+    0x10000  1      1973-04-08T12:24:41  time rounded up by 1400000000/3 ns
+
+Exactly N digits follow the point, and with 0 there's no point. A tie goes to the later time. If the
+time shown isn't exact, its note gives the amount, as a whole number or a fraction in lowest terms.
+
+Only the `time` column and that note change. The flags, the order of the lines, `to_count`, and what
+fits `--years` or a log all go by the exact time. So a time that's rounded up to midnight is shown
+on the next day, even if that's past the last of your years.
+
+A real time is carried to the next real day, and never onto a fictitious one. A time on a fictitious
+day is carried to whichever day the clock counts next, and keeps its flag. So on Excel's clock, both
+1900-02-28T23:59:59.7 and 1900-02-29T23:59:59.7 round to 1900-03-01T00:00:00, and the flag tells
+them apart.
 
 ## Resolving a log
 By itself, each count from a 32-bit millisecond counter has about 29 candidates in four years. But
@@ -115,8 +136,9 @@ These hold for every clock, count, log and range of years, in calls that return.
 
 **Reading.** src/spelling.stet and src/descriptions.stet say what the texts mean.
 - The clock that's searched has exactly the epoch, rate, wrap and fictitious days in `--clock`, and
-  the same goes for `--to`. The years and each count have the values that are written.
-- A description, a range of years or a count is refused only if it's wrong, and always if it is.
+  the same goes for `--to`. The years, N and each count have the values that are written.
+- A description, a range of years, an N or a count is refused only if it's wrong, and always if it
+  is.
 - Without `--log`, each COUNT is taken once, in the order given. With none, so is each line that's
   read from standard input and isn't blank. A count is either listed once, or gets one message on
   standard error.
@@ -124,8 +146,8 @@ These hold for every clock, count, log and range of years, in calls that return.
 **Finding.**
 - Without `--log`, each time in the range that a count could mean gets exactly one line, and no
   other time does. A count gets the line that says it has no candidate just when it has none.
-- Each of a count's lines has a later date and time than the one before. More ticks or more wraps
-  always mean a later date and time, and a number of ticks has only one.
+- Each of a count's lines has a later exact date and time than the one before. More ticks or more
+  wraps always mean a later date and time, and a number of ticks has only one.
 - A candidate is exactly its number of ticks from the epoch, counting real days and the clock's
   fictitious ones. Its date is a real Gregorian day or one that was listed as fictitious.
 - Ticks come back unchanged from a date on their own clock.
@@ -141,14 +163,18 @@ These hold for every clock, count, log and range of years, in calls that return.
 - There are as many messages as refused lines, and one more if there's no reading.
 
 **Printing.**
-- A line shows the count as it was written, its wraps, its date, and its time of day rounded down to
-  the nanosecond.
-- It's flagged as fictitious just when its day never existed, and as before the epoch just when its
-  time is.
+- A line shows the count as it was written, its wraps, its date and its time of day. Without
+  `--places`, that's rounded down to the nanosecond.
+- With `--places`, it has exactly N places and is the nearest such time, or the later of two. It
+  carries into the date as described above, so a real time is never shown on a fictitious day.
+- It's flagged as fictitious just when its exact time is on a day that never existed, and as before
+  the epoch just when its exact time is.
 - `to_count` and `to_wraps` are what the other counter shows at the exact time. They're dashes, with
   a note, just when that clock doesn't count the day.
-- There's a note on rounding just when something was dropped from the time or from `to_count`, and
-  its fraction is exactly what was dropped.
+- There's a note on rounding just when the time or `to_count` isn't exact. It says which way that
+  was rounded, and by exactly how much.
+- With `--places`, no two moments on a clock have the same time shown, the same note on it and the
+  same flag for a fictitious day. So those give the exact time.
 - Nothing goes to standard output but the help, the header and these lines. The header and each
   candidate's line do go there.
 - The exit code is 2 if an option is wrong, or if reading or writing reports a failure.
@@ -157,7 +183,7 @@ These hold for every clock, count, log and range of years, in calls that return.
 
 The proofs rely on the claims of Stet's own libraries, for big numbers, dates and text. No index,
 conversion or arithmetic in this program's own code can panic, short of 2^63 lines of input. The
-proofs don't rule out its four calls of `panic`, a panic in a library, running out of memory, or a
+proofs don't rule out its six calls of `panic`, a panic in a library, running out of memory, or a
 call that never ends.
 
 ## What's checked at run time
@@ -169,14 +195,16 @@ checks that it divides evenly, and would panic before it printed a wrong amount.
 - Collecting a log's lines into one list. The proofs about a log start from that list.
 - That the line which says a count has no candidate is handed to standard output. Its text, and when
   it's made, are proved.
-- The header, the wording and line numbers of error messages, and that times and fractions are in
-  their shortest forms.
+- The header, the wording and line numbers of error messages, and that fractions, and times without
+  `--places`, are in their shortest forms.
 - That candidates which are ruled out take no time.
 
 test/reference.py compares standard output, standard error and the exit code with a separate model,
 on 600 random runs. It draws years up to 10^30 on both sides of zero, epochs that are far away or
 finer than a nanosecond, counts that are negative or refused, each way to write a number, and both
 ways to give counts. It does the same on 800 random logs, where the model tries every pair of
-neighbors' candidates, and only the messages' line numbers are compared. test/large.sh tries long
-lists, a count of 20,000 digits and a log of 100,000 entries. test/lost_output.py checks the exit
-code when each kind of output can't be written.
+neighbors' candidates, and only the messages' line numbers are compared. Then it tries 600 more of
+each with `--places`, including ties and carries around fictitious days. test/large.sh tries long
+lists, a count of 20,000 digits, a log of 100,000 entries, and getting 200,000 counts back from
+their rounded times. test/lost_output.py checks the exit code when each kind of output can't be
+written.
