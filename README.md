@@ -132,54 +132,65 @@ entries up to and including it have no reading. The mistake may be on that line 
 `--log` with a COUNT, `--max-gap` without `--log` and a bad SECONDS are mistakes in an option.
 
 ## What's proved
-These hold for every clock, count, log and range of years, in calls that return.
+These hold for every clock, count, log and range of years. The proofs begin once your input has
+been split into options and lines, so it's only tested that none is lost before then. A list is
+proved complete only if the run exits with 0 or 1.
 
-**Reading.** src/spelling.stet and src/descriptions.stet say what the texts mean.
+**Input.** src/spelling.stet and src/descriptions.stet define what may be written, and its meaning.
 - The clock that's searched has exactly the epoch, rate, wrap and fictitious days in `--clock`, and
-  the same goes for `--to`. The years, N and each count have the values that are written.
-- A description, a range of years, an N or a count is refused only if it's wrong, and always if it
-  is.
-- Without `--log`, each COUNT is taken once, in the order given. With none, so is each line that's
-  read from standard input and isn't blank. A count is either listed once, or gets one message on
-  standard error.
+  the same goes for `--to`. `--years`, `--places`, `--max-gap` and each count have the values that
+  you wrote.
+- Each of those is refused just when it's invalid. That includes an exponent above 9999, and a count
+  that's as large as the wrap value, ignoring its sign.
+- Without `--log`, each COUNT is taken once, in the order given. If there's no COUNT, each line of
+  standard input that isn't blank is taken instead. A count is either listed once, or gets one
+  message on standard error.
 
 **Finding.**
-- Without `--log`, each time in the range that a count could mean gets exactly one line, and no
-  other time does. A count gets the line that says it has no candidate just when it has none.
-- Each of a count's lines has a later exact date and time than the one before. More ticks or more
-  wraps always mean a later date and time, and a number of ticks has only one.
+- Without `--log`, each time in your years that a count could mean gets exactly one line, and no
+  other time does.
+- A count is said to have no candidate only if it has none. That this line is always printed when
+  it's due is only tested.
+- A count's lines come oldest first, by their exact times. More wraps always mean a later time.
 - A candidate is exactly its number of ticks from the epoch, counting real days and the clock's
   fictitious ones. Its date is a real Gregorian day or one that was listed as fictitious.
-- Ticks come back unchanged from a date on their own clock.
+- A candidate's exact time, restated on its own clock, gives back the same ticks since the epoch.
+  The rounded time that's shown may not.
 
-**Logs.** src/logs.stet says what a line means, and src/readings.stet what a reading is.
-- Each line that isn't blank is taken once, in order. It's refused only if it's wrong, and always if
-  it is. Otherwise its count, name and KNOWN are the ones that are written, and so is SECONDS.
+**Logs.** src/logs.stet defines what a line means, and src/readings.stet what a reading is.
+- Each line that isn't blank is taken once, in order, and is refused just when it's invalid.
+  Otherwise its count, name and KNOWN are the ones that you wrote.
 - A candidate gets a line just when some reading of the whole log uses it, and then exactly one.
-  Entries come in order, and each has at least one line. `entry` and `candidates` are as above.
-- A reading is defined in ticks. That's the same as comparing the exact dates and times, with 24
-  hours for a fictitious day, and one more gap for each refused line.
-- If there's no reading, no entry is listed, and the line that's found is the first with none.
-- There are as many messages as refused lines, and one more if there's no reading.
+  Readings go by exact times, with 24 hours for a fictitious day, and one more gap for each refused
+  line.
+- If there's a reading, each entry that wasn't refused is listed, in order, with its name or line
+  number and how many candidates it has.
+- If there's no reading, no entry is listed, and the program finds the first line such that the
+  entries up to and including it have none.
+- There are as many messages as refused lines, and one more if there's no reading. That they name
+  the right lines is only tested.
 
 **Printing.**
 - A line shows the count as it was written, its wraps, its date and its time of day. Without
-  `--places`, that's rounded down to the nanosecond.
-- With `--places`, it has exactly N places and is the nearest such time, or the later of two. It
-  carries into the date as described above, so a real time is never shown on a fictitious day.
-- It's flagged as fictitious just when its exact time is on a day that never existed, and as before
-  the epoch just when its exact time is.
+  `--places`, the time is rounded down to the nanosecond.
+- With `--places N`, the time has exactly N places and is the nearest such time. A tie goes to the
+  later one. A real time that's rounded up to midnight is shown on the next real day, and never on a
+  fictitious one.
+- A line is flagged as fictitious just when its exact time is on a day that never existed, and as
+  before the epoch just when its exact time is earlier than the epoch.
 - `to_count` and `to_wraps` are what the other counter shows at the exact time. They're dashes, with
   a note, just when that clock doesn't count the day.
 - There's a note on rounding just when the time or `to_count` isn't exact. It says which way that
   was rounded, and by exactly how much.
-- With `--places`, no two moments on a clock have the same time shown, the same note on it and the
-  same flag for a fictitious day. So those give the exact time.
-- Nothing goes to standard output but the help, the header and these lines. The header and each
-  candidate's line do go there.
-- The exit code is 2 if an option is wrong, or if reading or writing reports a failure.
-  Otherwise it's 3 for a log with no reading. Any other run that lists counts or a log exits with 1
-  if it refused a count or a line, and with 0 if it didn't.
+- With `--places`, you can get the exact time back from the time shown, the note on its rounding and
+  the flag for a fictitious day, if you know the clock's fictitious days.
+- The header and each candidate's line go to standard output. Nothing else does, except the help and
+  the line for a count with no candidate.
+
+**Exit codes.**
+- The exit code is 2 if an option is wrong, or if reading standard input or writing standard output
+  reports a failure. Otherwise it's 3 for a log with no reading. Any other run that lists counts or
+  a log exits with 1 if it refused a count or a line, and with 0 if it didn't.
 
 The proofs rely on the claims of Stet's own libraries, for big numbers, dates and text. No index,
 conversion or arithmetic in this program's own code can panic, short of 2^63 lines of input. The
@@ -191,12 +202,11 @@ A fraction is reduced by the library's greatest common divisor, which isn't prov
 checks that it divides evenly, and would panic before it printed a wrong amount.
 
 ## What's only tested
+Besides what's named above:
 - Splitting the command line into options, and standard input into lines. Stet's libraries do both.
 - Collecting a log's lines into one list. The proofs about a log start from that list.
-- That the line which says a count has no candidate is handed to standard output. Its text, and when
-  it's made, are proved.
-- The header, the wording and line numbers of error messages, and that fractions, and times without
-  `--places`, are in their shortest forms.
+- The text of the header and of error messages.
+- That fractions are in lowest terms, and that times without `--places` have no needless zeros.
 - That candidates which are ruled out take no time.
 
 test/reference.py compares standard output, standard error and the exit code with a separate model,
