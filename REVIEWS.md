@@ -41,3 +41,41 @@ Each of these follows the written rules, but could hurt a user. The worst is fir
 4. **Should a COUNT that looks like a last year get a warning?** `--years 1970 2030`, with a space
    for the dots, searches just 1970 for the count 2030. It leaves any counts on standard input
    unread, and exits with 0.
+
+## 2027-01-06, at 908a75c
+**One small bug found, in an exit code.** I found no wrong date or count.
+
+### Bug: asking for the help exits with 2
+- **Input:** `epochs --help > help.txt; echo $?`, or the same with `-h`.
+- **Right answer:** 0. README.md gives 2 "for a mistake in an option, or if reading or writing
+  failed", and neither happened. The program's own messages tell the user to run `--help`.
+- **What it did:** It wrote the whole help, printed nothing on standard error, and exited with 2. So
+  `epochs --help && ...` fails, with the same code as when the help couldn't be written.
+
+### What I tried
+I looked where the review above didn't.
+- About 35 odd command lines: `--`, `--name=value`, empty, missing and misspelled options, negative
+  years, and arguments that aren't UTF-8.
+- Every pair of 12 clocks, such as Unix, FILETIME, NTP and GPS, against Python's dates (31,864
+  lines), and the Julian day of each date in the years 1 to 9999. All agreed.
+- That fractions are in lowest terms, for 1,500 rates of up to about 30,000 bits, made of Fibonacci
+  numbers, shared factors and words of all ones or zeros. All were, and none panicked.
+- 200 logs with binary names whose lengths were near powers of two, up to 128 KB, from files and
+  from pipes. Each name came back byte for byte.
+- A terminal, non-blocking pipes, a slow reader of standard error, signals, a read that fails in the
+  middle of a line, a limit on file size, and output appended to the input. No run that was cut
+  short exited with 0 or 1.
+- Logs that were cut short, joined or given twice, or that end with DOS's Ctrl-Z.
+- Memory. Listing 4.8 million candidates took 13 MB. A log of a million entries, each with a KNOWN,
+  took 723 MB and 5 s.
+
+### For the owner to decide
+Both follow the written rules, and the four questions above still stand. The examples use
+`--log --years 1980..2030 --clock 'epoch=1980-01-06 rate=1/604800 wrap=1024'`.
+
+1. **Should a last line with no newline get a warning?** A log that was cut short can look settled.
+   `100\ta\t1981-12-06..2001-07-22\n` has two candidates. Cut to `100\ta\t1981-12-06`, it lists only
+   1981, and exits with 0. A count that loses its last digits is accepted in the same way.
+2. **Should a NAME that's written like a KNOWN get a warning?** `100\t2001-07-22\n` has one tab too
+   few, so its date becomes the name and rules nothing out. It lists 1981, 2001 and 2021, each
+   beside `2001-07-22`, and exits with 0.
