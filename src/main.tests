@@ -321,3 +321,51 @@ test "the places are one digit, and are given once" with scenarios {
       == refusal("--places was given twice (see --help)")
   })
 }
+
+test "a time that was shown keeps its candidate when it's given back as a LAST" with scenarios {
+  input = "65536\ta\t..1973-04-08T12:24:40.533333333\n"
+  stdout = """
+    {log_header}a\t2\t65536\t0\t1971-01-01T00:18:12.266666666\ttime rounded down by 2/3 ns
+    a\t2\t65536\t1\t1973-04-08T12:24:40.533333333\ttime rounded down by 1/3 ns
+
+    """
+  with_tool(() => {
+    expect run_command("{sixty_hertz} --years 1971..1974 --log", input) == CommandResult { stdout }
+  })
+}
+
+test "a known second includes all of that second" with scenarios {
+  command = "--clock 'epoch=1998-01-01 rate=1000 wrap=2^32' --years 1998..2001 --log"
+  input = "4294000000\tdisk full\n100000000\tmemo\t1999-03-25T13:11:45\n"
+  stdout = """
+    {log_header}disk full\t1\t4294000000\t8\t1999-03-24T09:08:58.368\t-
+    memo\t1\t100000000\t9\t1999-03-25T13:11:45.664\t-
+
+    """
+  with_tool(() => {
+    expect run_command("{command} --max-gap 604800", input) == CommandResult { stdout }
+  })
+}
+
+test "a LAST includes its last written digit, and is reversed only beyond that" with scenarios {
+  command = "--clock 'epoch=1970-01-01 rate=100 wrap=5' --years 1970 --log --max-gap 10"
+  input = """
+    0\ta\t1970-01-01T00:00:01.5
+    0\tb\t1970-01-01T00:00:02.50
+    0\tc\t1970-01-01T00:00:03.9..1970-01-01T00:00:03
+    0\td\t1970-01-01T00:00:05..1970-01-01T00:00:04
+
+    """
+  stdout = """
+    {log_header}a\t2\t0\t30\t1970-01-01T00:00:01.5\t-
+    a\t2\t0\t31\t1970-01-01T00:00:01.55\t-
+    b\t1\t0\t50\t1970-01-01T00:00:02.5\t-
+    c\t2\t0\t78\t1970-01-01T00:00:03.9\t-
+    c\t2\t0\t79\t1970-01-01T00:00:03.95\t-
+
+    """
+  stderr = "epochs: line 4: 1970-01-01T00:00:05 is after 1970-01-01T00:00:04\n"
+  with_tool(() => {
+    expect run_command(command, input) == CommandResult { exit_code: 1, stdout, stderr }
+  })
+}
