@@ -1,9 +1,12 @@
 // Writes candidates as lines of tab-separated columns.
 import big { Integer }
+import ./calendars { Calendar }
 import ./chains { Range }
 import ./clocks { Instant, LegacyClock }
+import ./descriptions
 import ./exact { Fraction, Rounded }
 import ./logs { Entry }
+import ./periods { Period }
 import ./restate
 import ./rounding { Places, RoundedTime }
 import ./search { Candidate, Candidates, Search }
@@ -187,6 +190,24 @@ fn timestamp_rounded_down(instant: Instant) -> Timestamp {
     text: "{date_text}T{time_text}",
     note: if time.dropped.numerator.is_zero() { none } else { :time_rounded_down(time.dropped) },
   }
+}
+
+// A time that's shown without places may be given back as a FIRST, a LAST or both. That KNOWN is
+// accepted, and includes the exact time.
+pub proof fn shown_time_keeps_its_candidate(
+  instant: Instant,
+  calendar: Calendar,
+  known: [u8],
+  period: Period,
+) {
+  spec shown = timestamp_rounded_down(instant).text
+  spec (first, last) = (descriptions.ends(known).0, descriptions.ends(known).1)
+
+  require calendar.counts(instant.date), first.size + last.size > 0
+  require first == shown or first.size == 0, last == shown or last.size == 0
+
+  claim descriptions.is_period(known, calendar)
+  claim if descriptions.names_period(known, period) { period.includes(instant) }
 }
 
 // Whether the text is the rounded time, and the note says which way it moved and by how much.

@@ -127,6 +127,22 @@ test "half a nanosecond is a tie at nine places, and any less isn't" {
     == "499\t0\t1970-01-01T00:00:00.000000000\ttime rounded down by 499/1000 ns\n"
 }
 
+type RatePart = Int where it > 0
+
+test "any time that's shown keeps its tick, as a FIRST, a LAST or both" (
+  count: Int,
+  ticks: RatePart,
+  seconds: RatePart,
+) {
+  clock =
+    notation.read_clock("epoch=1900-03-01 rate={ticks}/{seconds} wrap=none fictitious=1900-02-29")
+  tick = Range { first: Integer.from_int(count), last: Integer.from_int(count) }
+  shown = timestamp_rounded_down(clock.instant_at(tick.first)).text
+  for known in ["{shown}..", "..{shown}", "{shown}..{shown}", shown] {
+    expect notation.read_period(known, clock.calendar).narrow(clock, tick) == tick
+  }
+}
+
 data Full {}
 
 test "a line that can't be written ends the list, and the failure is passed on" {

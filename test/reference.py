@@ -233,25 +233,36 @@ def check_one_run(places):
     assert run.returncode == (1 if errors else 0), f"{command} exited with {run.returncode}"
 
 
-def draw_known(clock, day):
-    """Returns a KNOWN near the day, and a test of whether it holds a time, unless it's reversed."""
+def draw_known(clock, day, seconds):
+    """Returns a KNOWN near the time, and a test of whether it holds one, unless it's reversed."""
     def draw_end(direction):
+        """Returns its text, its day, and the number and size of the units that are written."""
         days = [other for year in range(day[0] - 1, day[0] + 2) for other in clock.days(year)]
         distance = direction * rng.choice([0, 0, 0, 1, 30, 300])
         end_day = days[days.index(day) + distance]
-        if rng.random() < 0.6:
-            return day_text(end_day), end_day, None
-        units = rng.choice([0, DAY * 10**12 - 1, rng.randrange(DAY * 10**12)])
-        return f"{day_text(end_day)}T{time_text(units, 12)}", end_day, Fraction(units, 10**12)
+        if rng.random() < 0.4:
+            return day_text(end_day), end_day, 0, DAY
+        places = rng.choice([0, 1, 2, 9, 12])
+        per_day = DAY * 10**places
+        near = (seconds * 10**places // 1 + rng.choice([0, 0, 0, -1, 1])) % per_day
+        units = rng.choice([0, per_day - 1, rng.randrange(per_day)] + [near] * 3)
+        text = f"{day_text(end_day)}T{padded_time_text(units, places)}"
+        return text, end_day, units, Fraction(1, 10**places)
 
     first, last = draw_end(-1), draw_end(1)
     first, last = rng.choice([(first, last), (first, None), (None, last), (last, last)])
     text = first[0] if first is last else "..".join(end[0] if end else "" for end in (first, last))
-    start = first and (first[1], first[2] or 0)
+    start = first and (first[1], first[2] * first[3])
 
     def is_before_end(time):
-        return not last or (time[0] <= last[1] if last[2] is None else time <= last[1:])
+        """Cuts the time off where LAST is cut off, and then compares them."""
+        return not last or (time[0], time[1] // last[3]) <= last[1:3]
 
+    beyond = seconds / last[3] - last[2] if last and last[1] == day and last[3] != DAY else -1
+    seen.update({
+        "a time within a LAST's last digit": 0 < beyond < 1,
+        "a time in the digit after a LAST's": 1 <= beyond < 2,
+    })
     if start and not is_before_end(start):
         return text, None
     return text, lambda time: (not start or start <= time) and is_before_end(time)
@@ -303,7 +314,7 @@ def check_one_log(places):
         moments = list(source.moments(count, years))
         known, holds = "", lambda time: True
         if moments and rng.random() < 0.3:
-            known, holds = draw_known(source, min(moments, key=lambda m: abs(m[1] - ticks))[2])
+            known, holds = draw_known(source, *min(moments, key=lambda m: abs(m[1] - ticks))[2:])
         label, name = number_text(count), rng.choice(["", "a", "a", "caf\xe9 \x85\xa0"])
         fields = [label, name, known]
         while not fields[-1] and rng.random() < 0.7:
