@@ -19,7 +19,9 @@
    fits what I said is lost, and no reading is favored.
 9. Without `--log` and `--max-gap`, every answer is what it was before they were added.
 10. The time shown and its notes together give me the exact time.
-11. Without `--places`, every answer is what it was before that was added.
+11. `--places` changes only the time that's shown, and its note on rounding.
+12. A time that's shown without `--places` never rules out its own candidate when I give it back as
+    a FIRST, a LAST or both.
 
 ## Other rules
 - A candidate may lie before the epoch. It's listed, with the note "before the epoch".

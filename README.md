@@ -103,7 +103,16 @@ spaces around a field are ignored. Names needn't be unique or UTF-8, and are pri
 
 KNOWN is `FIRST..LAST`, with both ends included. Each end is written as an epoch is, and may be on
 one of the clock's fictitious days. One end may be left out, as in `..1999-03-31`, and a lone value
-is both ends. A LAST without a time includes its whole day.
+is both ends.
+
+FIRST is an exact moment. A LAST without a time includes its whole day, and one with a time includes
+the whole of its last written digit. So `13:11:45` includes everything before `13:11:46`,
+`13:11:45.6` everything before `13:11:45.7`, and `13:11:45.60` everything before `13:11:45.61`. A
+KNOWN is reversed just when it includes no time at all.
+
+A time that's shown without `--places` is safe to give back as a FIRST, a LAST or both. But
+`--places` has no effect on KNOWN, and **a time that was rounded up is later than its candidate.**
+As a FIRST or a lone value, it rules that candidate out.
 
 **Readings.** A reading takes one candidate for every entry, so that:
 - each lies within `--years` and its own KNOWN;
@@ -163,6 +172,8 @@ proved complete only if the run exits with 0 or 1.
 - A candidate gets a line just when some reading of the whole log uses it, and then exactly one.
   Readings go by exact times, with 24 hours for a fictitious day, and one more gap for each refused
   line.
+- A LAST includes just its whole day or its whole last digit. A time that's shown without `--places`
+  is accepted as a FIRST, a LAST or both, and that KNOWN includes its candidate's exact time.
 - If there's a reading, each entry that wasn't refused is listed, in order, with its name or line
   number and how many candidates it has.
 - If there's no reading, no entry is listed, and the program finds the first line such that the

@@ -11,7 +11,7 @@ const seconds_per_day = 86_400
 // A date, and the exact number of seconds since its midnight.
 pub data Instant { date: Date, seconds: Fraction } where is_within_a_day(seconds)
 
-fn is_within_a_day(seconds: Fraction) -> Bool {
+pub fn is_within_a_day(seconds: Fraction) -> Bool {
   claim result == (0 <= seconds.numerator.value() < seconds.denominator.value() * seconds_per_day)
 
   seconds.numerator.compare(Integer.from_int(0)) >= 0

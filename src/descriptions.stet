@@ -4,7 +4,7 @@ import ./clocks { Instant, LegacyClock }
 import ./dates { Date }
 import ./exact { Positive }
 import ./periods { End, Period }
-import ./spelling
+import ./spelling { Ratio }
 
 // Whether the text is a date, with or without a T and a time of day.
 pub spec fn is_instant(text: [u8]) -> Bool {
@@ -13,14 +13,15 @@ pub spec fn is_instant(text: [u8]) -> Bool {
     and (time is none or spelling.time_value(time else "") is not none)
 }
 
-// Whether the text is exactly this instant. A date by itself is its midnight.
+// Whether the text is exactly this instant. A time's seconds are counted in units of its last
+// digit, and a date by itself is its midnight.
 pub spec fn names_instant(text: [u8], instant: Instant) -> Bool {
   (date, time) = text.cut('T')
   (numerator, denominator) =
     (instant.seconds.numerator.value(), instant.seconds.denominator.value())
   instant.date.is_written_as(date)
     and if time is some(time_of_day) {
-      spelling.time_value(time_of_day) is some(value) and value.equals(numerator, denominator)
+      spelling.time_value(time_of_day) == some(Ratio { numerator, denominator })
     } else {
       numerator == 0
     }
@@ -108,18 +109,26 @@ pub spec fn is_counted(text: [u8], calendar: Calendar) -> Bool {
       or any date: Date { calendar.invents(date) and date.is_written_as(day) })
 }
 
-// Whether FIRST is after LAST. On the same day, that takes a time in both.
+// The seconds of its day that a LAST includes: those up to the end of its last written digit, or
+// all of them if it has no time.
+pub spec fn seconds_included(last: [u8]) -> Ratio {
+  time = spelling.time_value(last.cut('T').1 else "")
+    else return Ratio { numerator: 24 * 60 * 60, denominator: 1 }
+  Ratio { numerator: time.numerator + 1, denominator: time.denominator }
+}
+
+// Whether FIRST is after all that LAST includes.
 pub spec fn is_reversed(first: [u8], last: [u8]) -> Bool {
   (first_date, first_time) = first.cut('T')
-  (last_date, last_time) = last.cut('T')
+  (last_date, _) = last.cut('T')
   (year, month, day) = spelling.date_value(first_date) else return false
   (last_year, last_month, last_day) = spelling.date_value(last_date) else return false
   if year != last_year { return year > last_year }
   if month != last_month { return month > last_month }
   if day != last_day { return day > last_day }
   start = spelling.time_value(first_time else "") else return false
-  end = spelling.time_value(last_time else "") else return false
-  start.numerator * end.denominator > end.numerator * start.denominator
+  end = seconds_included(last)
+  start.numerator * end.denominator >= end.numerator * start.denominator
 }
 
 // Whether the period is one that has to be accepted. No other may be.
@@ -131,11 +140,13 @@ pub spec fn is_period(text: [u8], calendar: Calendar) -> Bool {
     and not is_reversed(first, last)
 }
 
-// A date by itself ends a period with its whole day.
+// Whether the end includes just what the LAST does.
 pub spec fn names_end(text: [u8], end: End) -> Bool {
-  match end {
-    :instant(last) => text.cut('T').1 is not none and names_instant(text, last)
-    :day(date) => text.cut('T').1 is none and date.is_written_as(text)
+  seconds = seconds_included(text)
+  end.date().is_written_as(text.cut('T').0) and match end {
+    :before(limit) => seconds.numerator == limit.seconds.numerator.value()
+      and seconds.denominator == limit.seconds.denominator.value()
+    :day(_) => seconds.equals(24 * 60 * 60, 1)
   }
 }
 

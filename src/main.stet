@@ -32,7 +32,8 @@ import ./spelling
 // With --log, each line of standard input that isn't blank is an entry, in the order that they
 // happened. It has a COUNT, and may have a NAME and then a KNOWN, with tabs between them. KNOWN is
 // FIRST..LAST, with both ends included and written as an epoch is, even on a fictitious day. One
-// end may be left out, a lone value is both, and a LAST with no time includes its whole day.
+// end may be left out, and a lone value is both. A LAST with no time includes its whole day, and
+// one with a time the whole of its last digit, so 13:11:45.6 includes all before 13:11:45.7.
 //
 // A reading takes one candidate for each entry, within the years and its KNOWN, no earlier than the
 // one before, and no more than --max-gap after it. A fictitious day is 24 hours of a gap. Just the

@@ -197,16 +197,28 @@ test "the entries around two refused lines may be three gaps apart" with scenari
 
 test "the last entry settles billions of candidates for those before it" with scenarios {
   command = "--clock 'epoch=1971-01-01 rate=3000000 wrap=2^16' --years 1971..2070 --log"
-  input = "60000\n0x10\n50000\tshutter\t2020-06-01T12:00:00..2020-06-01T12:00:00.03\n"
+  log = "60000\n0x10\n50000\tshutter\t2020-06-01T12:00:00..2020-06-01T12:00:00"
   note = "time rounded down by"
-  stdout = """
+  one_reading = """
     {log_header}1\t1\t60000\t71387182616\t2020-06-01T11:59:59.994058666\t{note} 2/3 ns
     2\t1\t0x10\t71387182617\t2020-06-01T11:59:59.995909333\t{note} 1/3 ns
     shutter\t1\t50000\t71387182617\t2020-06-01T12:00:00.012570666\t{note} 2/3 ns
 
     """
+  two_readings = """
+    {log_header}1\t2\t60000\t71387182616\t2020-06-01T11:59:59.994058666\t{note} 2/3 ns
+    1\t2\t60000\t71387182617\t2020-06-01T12:00:00.015904\t-
+    2\t2\t0x10\t71387182617\t2020-06-01T11:59:59.995909333\t{note} 1/3 ns
+    2\t2\t0x10\t71387182618\t2020-06-01T12:00:00.017754666\t{note} 2/3 ns
+    shutter\t2\t50000\t71387182617\t2020-06-01T12:00:00.012570666\t{note} 2/3 ns
+    shutter\t2\t50000\t71387182618\t2020-06-01T12:00:00.034416\t-
+
+    """
   with_tool(() => {
-    expect run_command("{command} --max-gap 1/50", input) == CommandResult { stdout }
+    expect run_command("{command} --max-gap 1/50", input: "{log}.030\n")
+      == CommandResult { stdout: one_reading }
+    expect run_command("{command} --max-gap 1/50", input: "{log}.03\n")
+      == CommandResult { stdout: two_readings }
   })
 }
 

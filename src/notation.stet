@@ -119,11 +119,13 @@ fn read_date(text: Str) -> Date? {
   }
 }
 
-// Reads HH:MM:SS, with any number of decimal places, as the seconds since midnight.
+// Reads HH:MM:SS, with any number of decimal places, as the seconds since midnight. The fraction
+// counts units of the last digit, so .6 is in tenths and .60 in hundredths.
 fn read_time(text: Str) -> Fraction? {
   claim (result is none) == (spelling.time_value(text) is none)
   claim if result is some(seconds) and spelling.time_value(text) is some(value) {
-    value.equals(seconds.numerator.value(), seconds.denominator.value())
+    value.numerator == seconds.numerator.value()
+      and value.denominator == seconds.denominator.value()
   }
 
   claim if result is some(seconds) {
@@ -320,14 +322,21 @@ fn read_period_end(text: Str, calendar: Calendar) -> Instant {
   instant
 }
 
+// A LAST includes the whole of its last written digit, or its whole day if it has no time.
 fn read_last(text: Str, calendar: Calendar) -> End {
   claim succeeds == descriptions.is_counted(text, calendar)
   claim if succeeds {
     descriptions.names_end(text, result) and calendar.counts(result.date())
   }
 
-  instant = read_period_end(text, calendar)
-  if text.has('T') { :instant(instant) } else { :day(instant.date) }
+  Instant { date, seconds } = read_period_end(text, calendar)
+  if not text.has('T') { return :day(date) }
+  next_digit = Fraction { ..seconds, numerator: seconds.numerator.add_int(1) }
+  if clocks.is_within_a_day(next_digit) {
+    :before(Instant { date, seconds: next_digit })
+  } else {
+    :day(date)
+  }
 }
 
 // Reads FIRST..LAST, where one end may be left out, or a lone value that's both ends.

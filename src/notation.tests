@@ -148,10 +148,13 @@ test "a period's ends have to be days that the clock counts" {
 test "a period is reversed only if it begins after all of its last end" {
   expect period_mistake("1900-02-28T23:59:59.9..1900-02-28") == ""
   expect period_mistake("1900-02-28T01:00:00.50..1900-02-28T01:00:00.5") == ""
+  expect period_mistake("1900-02-28T00:00:00.0000000001..1900-02-28T00:00:00") == ""
+  expect period_mistake("1900-02-28T23:59:59.99..1900-02-28T23:59:59.9") == ""
   (first, last) = each(
     ("1900-02-29", "1900-02-28"),
     ("1900-03-01", "1900-02-29T23:59:59"),
-    ("1900-02-28T00:00:00.0000000001", "1900-02-28T00:00:00"),
+    ("1900-02-28T00:00:01", "1900-02-28T00:00:00"),
+    ("1900-02-28T00:00:00.0000000001", "1900-02-28T00:00:00.0000000000"),
     ("-0001-01-01", "-0002-01-01"),
   )
   expect period_mistake("{first}..{last}") == "{first} is after {last}"

@@ -6,19 +6,19 @@ import ./clocks { Instant, LegacyClock }
 import ./dates { Date }
 import ./exact { Whole }
 
-// A period ends at an instant, or with the whole of a day.
-pub type End = instant(Instant) | day(Date)
+// A period ends just short of an instant, or with the whole of a day.
+pub type End = before(Instant) | day(Date)
 
 pub fn End.date(self) -> Date {
   match self {
-    :instant(last) => last.date
+    :before(limit) => limit.date
     :day(date) => date
   }
 }
 
 pub spec fn End.precedes(self, instant: Instant) -> Bool {
   match self {
-    :instant(last) => last.precedes(instant)
+    :before(limit) => not instant.precedes(limit)
     :day(date) => date.precedes(instant.date)
   }
 }
@@ -27,7 +27,7 @@ pub fn End.is_before(self, instant: Instant) -> Bool {
   claim result == @precedes(instant)
 
   match self {
-    :instant(last) => last.is_before(instant)
+    :before(limit) => not instant.is_before(limit)
     :day(date) => date.is_before(instant.date)
   }
 }
@@ -35,12 +35,12 @@ pub fn End.is_before(self, instant: Instant) -> Bool {
 // Whether the clock has ticked this many times by the end.
 pub spec fn End.admits(self, clock: LegacyClock, ticks: Int) -> Bool {
   match self {
-    :instant(last) => clock.overshoot(ticks, last) <= 0
+    :before(limit) => clock.overshoot(ticks, limit) < 0
     :day(date) => clock.is_before_day(ticks, clock.calendar.position(date) + 1)
   }
 }
 
-// Both ends are included, and one that's none sets no limit.
+// `first` is included. An end that's none sets no limit.
 pub data Period { first: Instant? = none, last: End? = none }
 
 // Whether the instant is in the period, by the dates and times that are written.
@@ -71,8 +71,8 @@ pub proof fn ticks_agree_with_dates(
   claim period.admits(clock, ticks) == period.includes(instant)
 
   if period.first is some(first) { clocks.overshoot_follows_time(clock, ticks, instant, first) }
-  if period.last is some(:instant(last)) {
-    clocks.overshoot_follows_time(clock, ticks, instant, last)
+  if period.last is some(:before(limit)) {
+    clocks.overshoot_follows_time(clock, ticks, instant, limit)
   }
 
   if period.last is some(:day(date)) {
@@ -114,7 +114,7 @@ fn last_tick_until(clock: LegacyClock, end: End) -> Integer {
   }
 
   match end {
-    :instant(last) => clock.ticks_at(last).round_down().whole
+    :before(limit) => first_tick_from(clock, limit).sub_int(1)
     :day(date) => {
       next_day = clock.calendar.date_at(clock.calendar.days_before(date).add_int(1))
       first_tick_from(clock, clocks.midnight(next_day)).sub_int(1)

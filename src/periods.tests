@@ -24,14 +24,24 @@ test "either end may be left out" {
   expect ticks_in(hours, "1800-01-01..2000-01-01") == "-1000..1000"
 }
 
-test "an end with a time is included, and nothing beyond it" {
+test "an end with a time is included, and nothing beyond its last digit" {
   expect ticks_in(hours, "1900-02-29T00:00:00") == "24..24"
   expect ticks_in(hours, "1900-02-28T00:00:00.0000000001..1900-02-28T02:59:59.9999999999") == "1..2"
   expect ticks_in(hours, "1900-02-28T00:30:00") == "none"
 }
 
+test "a day's last digit ends at its midnight, even if that day or the next is fictitious" {
+  hundredths = "epoch=1900-03-01 rate=100 wrap=none fictitious=1900-02-29"
+  expect ticks_in(hundredths, "1900-02-29T23:59:59") == "-100..-1"
+  expect ticks_in(hundredths, "1900-02-29T23:59:59.9") == "-10..-1"
+  expect ticks_in(hundredths, "1900-02-29T23:59:59.90") == "-10..-10"
+  expect ticks_in(hours, "..1900-02-28T23:59:59") == "-1000..23"
+}
+
 test "a tick is compared by its exact time, and not by the one that's shown" {
   thirds = "epoch=1970-01-01 rate=3 wrap=none"
-  expect ticks_in(thirds, "1970-01-01T00:00:00.333333333") == "none"
+  expect ticks_in(thirds, "1970-01-01T00:00:00.333333333") == "1..1"
+  expect ticks_in(thirds, "1970-01-01T00:00:00.3333333330") == "none"
+  expect ticks_in(thirds, "1970-01-01T00:00:00.3333333333") == "1..1"
   expect ticks_in(thirds, "1970-01-01T00:00:00.333333333..1970-01-01T00:00:00.333333334") == "1..1"
 }

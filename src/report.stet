@@ -1,4 +1,6 @@
 // Writes candidates as lines of tab-separated columns.
+part proofs/report
+
 import big { Integer }
 import ./calendars { Calendar }
 import ./chains { Range }
@@ -56,6 +58,7 @@ fn whole_time_of_day(seconds: Int) -> Text {
 
 fn time_of_day(since_midnight: Integer) -> Text {
   proved require 0 <= since_midnight.value() < 24 * 60 * 60 * 1_000_000_000
+  claim result.size <= "HH:MM:SS.123456789".size
   claim spelling.time_value(result) is some(seconds)
     and seconds.equals(since_midnight.value(), 1_000_000_000)
 
@@ -86,11 +89,13 @@ fn time_of_day_to_places(units: Int, places: Places) -> Text {
   if places == 0 { whole } else { "{whole}.{(units % per_second).zero_pad(places)}" }
 }
 
-// Whether the text is the instant's date, a T, and its time of day in whole nanoseconds.
+// Whether the text is the instant's date, a T, and its time of day in whole nanoseconds, with at
+// most nine places.
 spec fn is_timestamp(text: [u8], instant: Instant) -> Bool {
   (date, some(time)) = text.cut('T') else return false
   (numerator, denominator) = exact_nanoseconds(instant)
   instant.date.is_written_as(date)
+    and time.size <= "HH:MM:SS.123456789".size
     and spelling.time_value(time) is some(seconds)
     and seconds.equals(numerator.floor_div(denominator), 1_000_000_000)
 }
@@ -208,6 +213,15 @@ pub proof fn shown_time_keeps_its_candidate(
 
   claim descriptions.is_period(known, calendar)
   claim if descriptions.names_period(known, period) { period.includes(instant) }
+
+  if spelling.time_value(shown.bytes.cut('T').1 else "") is some(time) {
+    places = max((shown.bytes.cut('T').1 else "").size - 9, 0)
+    power_of_sum(10, places, 9 - places)
+    last_digit_covers_what_was_dropped(instant, time, Int(10).power(9 - places))
+  }
+
+  if period.first is some(start) { start.date.year.equals_by_value(instant.date.year) }
+  if period.last is some(end) { end.date().year.equals_by_value(instant.date.year) }
 }
 
 // Whether the text is the rounded time, and the note says which way it moved and by how much.

@@ -36,7 +36,7 @@ test "$(tail -n 1 out | cut -f 3)" = "400$zeros-01-01T00:00:00"
 fast='epoch=1970-01-01 rate=10^6 wrap=2^16'
 awk 'BEGIN { for (i = -99999; i < 0; i++) print (i * 1000) % 65536 }' > log
 cp log unreadable
-printf '0\tlast\t1970-01-01T00:00:00\n' >> log
+printf '0\tlast\t1970-01-01T00:00:00.000000\n' >> log
 "$PROGRAM" --clock "$fast" --years 1900..2100 --log --max-gap 1/1000 < log > out
 test "$(awk 'NR > 1 && $2 == 1 && $3 + $4 * 65536 == (NR - 100001) * 1000' out | wc -l)" -eq 100000
 test "$(wc -l < out)" -eq 100001
