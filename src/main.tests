@@ -381,3 +381,47 @@ test "a LAST includes its last written digit, and is reversed only beyond that" 
     expect run_command(command, input) == CommandResult { exit_code: 1, stdout, stderr }
   })
 }
+
+test "a time isn't rounded onto or out of a fictitious day, or out of the years" with scenarios {
+  command = "--clock 'epoch=1899-12-31 rate=10 wrap=none fictitious=1900-02-29' --years 1900"
+    + " --places 0 50975997 51839997 51840000 52703997 317087997"
+  down = "time rounded down by 700000000 ns"
+  stdout = """
+    {header}50975997\t0\t1900-02-28T00:00:00\ttime rounded up by 300000000 ns
+    51839997\t0\t1900-02-28T23:59:59\t{down}
+    51840000\t0\t1900-02-29T00:00:00\tfictitious day
+    52703997\t0\t1900-02-29T23:59:59\tfictitious day; {down}
+    317087997\t0\t1900-12-31T23:59:59\t{down}
+
+    """
+  with_tool(() => { expect run_command(command) == CommandResult { stdout } })
+}
+
+test "a time that can't be carried is the last of its day with that many places" with scenarios {
+  command = "--clock 'epoch=1900-02-28 rate=1000 wrap=none fictitious=1900-02-29,1900-02-30'"
+    + " --years 1900..1901 --places 2 86399995 172799999 259199999 26697599999 58233599999"
+  stdout = """
+    {header}86399995\t0\t1900-02-28T23:59:59.99\ttime rounded down by 5000000 ns
+    172799999\t0\t1900-02-29T23:59:59.99\tfictitious day; time rounded down by 9000000 ns
+    259199999\t0\t1900-02-30T23:59:59.99\tfictitious day; time rounded down by 9000000 ns
+    26697599999\t0\t1901-01-01T00:00:00.00\ttime rounded up by 1000000 ns
+    58233599999\t0\t1901-12-31T23:59:59.99\ttime rounded down by 9000000 ns
+
+    """
+  with_tool(() => { expect run_command(command) == CommandResult { stdout } })
+}
+
+test "a tie on the eve of a fictitious day is rounded down, in a log too" with scenarios {
+  command = "--clock 'epoch=1900-02-28 rate=10 wrap=5 fictitious=1900-02-29'"
+    + " --to 'epoch=1970-01-01 rate=1 wrap=none' --years 1900 --log --max-gap 1 --places 0"
+  notes = "time rounded down by 500000000 ns; to_count rounded down by 1/2 tick"
+  stdout = """
+    entry\tcandidates\tcount\twraps\ttime\tto_count\tto_wraps\tnotes
+    eve\t2\t0\t172798\t1900-02-28T23:59:59\t-2203891201\t0\t-
+    eve\t2\t0\t172799\t1900-02-28T23:59:59\t-2203891201\t0\t{notes}
+
+    """
+  with_tool(() => {
+    expect run_command(command, input: "0\teve\t1900-02-28T23:59:59\n") == CommandResult { stdout }
+  })
+}
