@@ -270,12 +270,11 @@ fn timestamp_to_places(time: RoundedTime, places: Places) -> Timestamp {
 fn Report.timestamp(self, instant: Instant) -> Timestamp {
   claim match @places {
     none => result.is_rounded_down_from(instant)
-    some(places) =>
-      result.shows(rounding.to_nearest(instant, places, @search.clock.calendar), places)
+    some(places) => result.shows(rounding.to_nearest(instant, places, @search), places)
   }
 
   places = @places else return timestamp_rounded_down(instant)
-  timestamp_to_places(rounding.to_nearest(instant, places, @search.clock.calendar), places)
+  timestamp_to_places(rounding.to_nearest(instant, places, @search), places)
 }
 
 // The columns `wraps` and `time`, and their notes. The flags go by the exact time.

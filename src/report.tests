@@ -143,6 +143,24 @@ test "any time that's shown keeps its tick, as a FIRST, a LAST or both" (
   }
 }
 
+test "around any midnight, the dates shown are in order, in the years and rightly flagged" {
+  invented = ["1899-12-32", "1900-01-00", "1900-02-29", "1900-02-30", "1900-12-32", "1901-01-00"]
+  fictitious = invented.filter(_ => each(false, true))
+  day = each(["1900-01-01", "1900-03-01", "1901-01-01"] + fictitious)
+  clock = "epoch={day} rate=200 wrap=none"
+    + if fictitious.is_empty() { "" } else { " fictitious={fictitious.join(",")}" }
+  places = each(0, 2)
+  var latest = ""
+  for count in ["-17280001", "-101", "-100", "-2", "-1", "0", "1"] {
+    line = lines(clock, "1900", count, places: places)
+    [_, _, time, notes] = line.split('\t').list() else panic("a line has four columns")
+    if time == "-" { continue }
+    expect time.starts_with("1900-") and latest <= time
+    expect notes.contains("fictitious day") == fictitious.has(time.cut('T').0)
+    latest = time
+  }
+}
+
 data Full {}
 
 test "a line that can't be written ends the list, and the failure is passed on" {

@@ -6,6 +6,7 @@ import ./calendars { Calendar }
 import ./clocks { Instant }
 import ./dates { Date }
 import ./exact { Fraction }
+import ./search { Search }
 
 pub type Places = Int where 0 <= it <= 9
 
@@ -31,11 +32,12 @@ pub spec fn RoundedTime.is_nearest_to(
     and -below < 2 * @added.numerator.value() <= below
 }
 
-pub fn to_nearest(instant: Instant, places: Places, calendar: Calendar) -> RoundedTime {
-  claim result.is_nearest_to(instant, places, calendar)
+pub fn to_nearest(instant: Instant, places: Places, search: Search) -> RoundedTime {
+  claim result.is_nearest_to(instant, places, search.clock.calendar)
 
-  // A real time is never moved to a day that didn't exist.
-  claim if instant.date.exists() { result.date.exists() }
+  // The date stays in the years, and the instant's flag for a fictitious day is true of it too.
+  claim if search.years.include(instant) { search.years.include_day(result.date) }
+  claim result.date.exists() == instant.date.exists()
 
   proof power_grows_with_exponent(10, places, 9)
   per_second = Int(10).pow(places)
@@ -44,19 +46,20 @@ pub fn to_nearest(instant: Instant, places: Places, calendar: Calendar) -> Round
   added = Fraction { numerator: nearest, denominator: scale }.sub(instant.seconds)
   units = nearest.to_int() else panic("a day's nanoseconds fit in an Int")
   if units == 24 * 60 * 60 * per_second {
-    RoundedTime { date: calendar.day_after(instant.date), units: 0, added }
+    RoundedTime { date: search.clock.calendar.day_after(instant.date), units: 0, added }
   } else {
     RoundedTime { date: instant.date, units, added }
   }
 }
 
-// No two moments are rounded to the same time by the same amount, unless just one of them is on a
-// fictitious day. So that time, the amount and the flag together give the exact time.
-pub proof fn rounding_loses_nothing(a: Instant, b: Instant, places: Places, calendar: Calendar) {
-  spec x = to_nearest(a, places, calendar)
-  spec y = to_nearest(b, places, calendar)
+// No two moments are rounded to the same time by the same amount. So that time and the amount
+// together give the exact time.
+pub proof fn rounding_loses_nothing(a: Instant, b: Instant, places: Places, search: Search) {
+  spec calendar = search.clock.calendar
+  spec x = to_nearest(a, places, search)
+  spec y = to_nearest(b, places, search)
 
-  require calendar.counts(a.date), calendar.counts(b.date), a.date.exists() == b.date.exists()
+  require calendar.counts(a.date), calendar.counts(b.date)
   require x.date == y.date, x.units == y.units, x.added.excess_over(y.added) == 0
 
   claim a.coincides(b)
@@ -67,4 +70,15 @@ pub proof fn rounding_loses_nothing(a: Instant, b: Instant, places: Places, cale
   if a_days == 1 {
     calendars.day_before_is_unique(calendar, a.date, b.date, x.date)
   }
+}
+
+// The earlier of two moments is never rounded to the later time.
+pub proof fn rounding_keeps_order(a: Instant, b: Instant, places: Places, search: Search) {
+  spec calendar = search.clock.calendar
+  spec x = to_nearest(a, places, search)
+  spec y = to_nearest(b, places, search)
+
+  require calendar.counts(a.date), calendar.counts(b.date), a.precedes(b)
+
+  claim x.date.precedes(y.date) or (x.date == y.date and x.units <= y.units)
 }

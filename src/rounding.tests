@@ -1,9 +1,11 @@
-import ./helpers { date, fraction }
+import ./helpers { clock, date, fraction }
+import ./notation
 
 // Rounds this many milliseconds into the last day of 1999.
 fn rounded(milliseconds: Int, places: Places) -> RoundedTime {
   instant = Instant { date: date(1999, 12, 31), seconds: fraction(milliseconds, 1000) }
-  to_nearest(instant, places, Calendar([]))
+  years = notation.read_years("1999..2000")
+  to_nearest(instant, places, Search(clock(date(1970, 1, 1), (1000, 1)), years))
 }
 
 test "a time goes to the nearest unit, and a tie to the later one" {

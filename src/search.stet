@@ -11,9 +11,11 @@ import ./exact { Whole }
 // Both ends are included.
 pub data Years { first: Integer, last: Integer } where first.compare(last) <= 0
 
-pub spec fn Years.include(self, instant: Instant) -> Bool {
-  @first.value() <= instant.date.year.value() <= @last.value()
+pub spec fn Years.include_day(self, date: Date) -> Bool {
+  @first.value() <= date.year.value() <= @last.value()
 }
+
+pub spec fn Years.include(self, instant: Instant) -> Bool { @include_day(instant.date) }
 
 // One meaning of a count: the counter had wrapped `wraps` times, after `ticks` ticks in all.
 pub data Candidate { wraps: Integer, ticks: Integer, instant: Instant }

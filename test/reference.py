@@ -129,7 +129,7 @@ class Clock:
                 yield wraps, ticks, days[index], seconds
 
 
-def shown_time(clock, day, seconds, places):
+def shown_time(clock, years, day, seconds, places):
     """Returns the column `time`, and the nanoseconds that rounding added to it."""
     if places is None:
         nanoseconds, dropped = divmod(seconds * 10**9, 1)
@@ -137,25 +137,30 @@ def shown_time(clock, day, seconds, places):
 
     exact = seconds * 10**places
     units = min(exact // 1 + 1, exact // 1, key=lambda near: abs(near - exact))
-    added = (units - exact) * 10 ** (9 - places)
-    is_carried = units == DAY * 10**places
+    seen["a tie"] += abs(units - exact) == Fraction(1, 2)
+    is_midnight = units == DAY * 10**places
     days = clock.days(day[0]) + clock.days(day[0] + 1)
-    later = days[bisect.bisect(days, day):]
+    next_day = days[bisect.bisect(days, day)]
+    are_real = (is_real(day), is_real(next_day))
+    is_carried = is_midnight and all(are_real) and next_day[0] in years
     seen.update({
-        "a tie": abs(units - exact) == Fraction(1, 2),
-        "a carry into the next year": is_carried and later[0][0] > day[0],
-        "a carry past a fictitious day": is_carried and is_real(day) and not is_real(later[0]),
-        "a carry out of a fictitious day": is_carried and not is_real(day) and is_real(later[0]),
-        "a carry between fictitious days": is_carried and not (is_real(day) or is_real(later[0])),
+        "a carry into the next year": is_carried and next_day[0] > day[0],
+        "no carry out of the years": is_midnight and all(are_real) and not is_carried,
+        "no carry onto a fictitious day": is_midnight and are_real == (True, False),
+        "no carry out of a fictitious day": is_midnight and are_real == (False, True),
+        "no carry between fictitious days": is_midnight and are_real == (False, False),
     })
+    if is_midnight and not is_carried:
+        units = exact // 1
+    added = (units - exact) * 10 ** (9 - places)
     if is_carried:
-        day, units = next(filter(is_real, later)) if is_real(day) else later[0], 0
+        day, units = next_day, 0
     return f"{day_text(day)}T{padded_time_text(units, places)}", added
 
 
 def expected_lines(source, target, years, count, places):
     for wraps, ticks, day, seconds in source.moments(count, years):
-        time, added = shown_time(source, day, seconds, places)
+        time, added = shown_time(source, years, day, seconds, places)
         columns = [wraps, time]
         notes = []
         if not is_real(day):
