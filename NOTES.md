@@ -1,11 +1,7 @@
 # Notes
 
 ## Open questions
-- **With `--places`, where does a real time go when it's rounded up to the midnight that begins a
-  fictitious day?** I took it to be the next real day, so 1900-02-28T23:59:59.7 is shown as
-  1900-03-01T00:00:00, with no flag. Showing February 29 would break rule 6, and flagging it would
-  break rule 5. The cost is that 1900-02-29T23:59:59.7 is shown as the same time, with the same
-  amount, and only its flag tells the two apart.
+None.
 
 ## Rules that must always hold
 1. Without `--log`, every time in my range of years that a count could mean is listed, and no other.
@@ -18,10 +14,12 @@
 8. With `--log`, a candidate is listed just when some reading of the whole log uses it. None that
    fits what I said is lost, and no reading is favored.
 9. Without `--log` and `--max-gap`, every answer is what it was before they were added.
-10. The time shown and its notes together give me the exact time.
+10. The time shown and its note on rounding give me the exact time, with no help from the flag.
 11. `--places` changes only the time that's shown, and its note on rounding.
 12. A time that's shown without `--places` never rules out its own candidate when I give it back as
     a FIRST, a LAST or both.
+13. The date shown is within my years, and is flagged as fictitious just when it never existed.
+    Rounding never reverses the order of two times in a run.
 
 ## Other rules
 - A candidate may lie before the epoch. It's listed, with the note "before the epoch".
@@ -54,7 +52,8 @@
 ## Other rules for `--places`
 - N is just one digit, so `03`, `+3` and `0x3` are mistakes.
 - Lines are in the order of their exact times, and two candidates that round to the same time are
-  both listed. A real time that's carried past a fictitious day still comes before that day's lines.
+  both listed.
+- Only the fictitious days of `--clock` stop a carry past midnight. Those of `--to` don't.
 
 ## Other rules for a log
 - Candidates that are ruled out cost no time, so 100,000 entries take seconds.

@@ -72,13 +72,12 @@ Exactly N digits follow the point, and with 0 there's no point. A tie goes to th
 time shown isn't exact, its note gives the amount, as a whole number or a fraction in lowest terms.
 
 Only the `time` column and that note change. The flags, the order of the lines, `to_count`, and what
-fits `--years` or a log all go by the exact time. So a time that's rounded up to midnight is shown
-on the next day, even if that's past the last of your years.
+fits `--years` or a log all go by the exact time.
 
-A real time is carried to the next real day, and never onto a fictitious one. A time on a fictitious
-day is carried to whichever day the clock counts next, and keeps its flag. So on Excel's clock, both
-1900-02-28T23:59:59.7 and 1900-02-29T23:59:59.7 round to 1900-03-01T00:00:00, and the flag tells
-them apart.
+A time is carried past midnight only if its own day and the next day that the clock counts are both
+real, and that next day is within `--years`. Otherwise it's rounded down to its day's last time with
+N places, and the note says so. So on Excel's clock, 1900-02-28T23:59:59.7 and 1900-02-29T23:59:59.7
+are each shown as `23:59:59` on their own day, with `time rounded down by 700000000 ns`.
 
 ## Resolving a log
 By itself, each count from a 32-bit millisecond counter has about 29 candidates in four years. But
@@ -185,16 +184,18 @@ proved complete only if the run exits with 0 or 1.
 - A line shows the count as it was written, its wraps, its date and its time of day. Without
   `--places`, the time is rounded down to the nanosecond.
 - With `--places N`, the time has exactly N places and is the nearest such time. A tie goes to the
-  later one. A real time that's rounded up to midnight is shown on the next real day, and never on a
-  fictitious one.
+  later one. But if that's the next midnight, and either day is fictitious or the next is outside
+  your years, it's the last such time of its own day.
+- The date shown is within your years, and is real just when the exact time's day is. Rounding never
+  reverses the order of two times.
 - A line is flagged as fictitious just when its exact time is on a day that never existed, and as
   before the epoch just when its exact time is earlier than the epoch.
 - `to_count` and `to_wraps` are what the other counter shows at the exact time. They're dashes, with
   a note, just when that clock doesn't count the day.
 - There's a note on rounding just when the time or `to_count` isn't exact. It says which way that
   was rounded, and by exactly how much.
-- With `--places`, you can get the exact time back from the time shown, the note on its rounding and
-  the flag for a fictitious day, if you know the clock's fictitious days.
+- With `--places`, you can get the exact time back from just the time shown and the note on its
+  rounding.
 - The header and each candidate's line go to standard output. Nothing else does, except the help and
   the line for a count with no candidate.
 

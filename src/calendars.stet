@@ -72,23 +72,14 @@ pub fn Calendar.date_at(self, position: Integer) -> Date {
   date
 }
 
-// A real day leads to the next real one, even if a fictitious day is counted in between, and a
-// fictitious day to whichever is counted next.
+// Whether `next` is the day that's counted right after this one.
 pub spec fn Calendar.leads_to(self, date: Date, next: Date) -> Bool {
-  if date.exists() {
-    next.exists() and next.number() == date.number() + 1
-  } else {
-    @counts(next) and @position(next) == @position(date) + 1
-  }
+  @counts(next) and @position(next) == @position(date) + 1
 }
 
 // The date at the midnight that ends this day.
 pub fn Calendar.day_after(self, date: Date) -> Date {
   claim @leads_to(date, result)
 
-  if date.is_real() {
-    dates.real_date(date.real_days_before().add_int(1))
-  } else {
-    @date_at(@days_before(date).add_int(1))
-  }
+  @date_at(@days_before(date).add_int(1))
 }

@@ -23,12 +23,12 @@ test "a fictitious day may end a year or begin one" {
     == "-0001-12-31 -0001-12-32 0000-01-00 0000-01-01"
 }
 
-test "a real day is followed by a real one, and a fictitious day by the next that's counted" {
+test "a day is followed by the next that's counted, whether or not either is real" {
   calendar = Calendar([date(1900, 2, 29), date(1900, 2, 30), date(-1, 12, 32), date(0, 1, 0)])
-  expect calendar.day_after(date(1900, 2, 28)) == date(1900, 3, 1)
+  expect calendar.day_after(date(1900, 2, 28)) == date(1900, 2, 29)
   expect calendar.day_after(date(1900, 2, 29)) == date(1900, 2, 30)
   expect calendar.day_after(date(1900, 2, 30)) == date(1900, 3, 1)
   expect calendar.day_after(date(2000, 2, 28)) == date(2000, 2, 29)
-  expect calendar.day_after(date(-1, 12, 31)) == date(0, 1, 1)
+  expect calendar.day_after(date(-1, 12, 31)) == date(-1, 12, 32)
   expect calendar.day_after(date(-1, 12, 32)) == date(0, 1, 0)
 }

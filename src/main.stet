@@ -25,8 +25,10 @@ import ./spelling
 // fictitious  days that it counted but that never existed, if any, with commas between them
 //
 // Times are rounded down to the nanosecond. With --places N, they're rounded to the nearest N
-// decimal places instead, and a tie goes to the later time. A note gives the exact amount, and the
-// other notes and columns go by the exact time. For example, this shows 1971-01-01T00:18:12.267:
+// decimal places instead, and a tie goes to the later time. But a time is only carried past
+// midnight if its day and the clock's next are both real and in the years. Otherwise it's rounded
+// down. A note gives the exact amount, and the other notes and columns go by the exact time. For
+// example, this shows 1971-01-01T00:18:12.267:
 //   epochs --clock 'epoch=1971-01-01 rate=60 wrap=2^32' --years 1971 --places 3 0x10000
 //
 // With --log, each line of standard input that isn't blank is an entry, in the order that they

@@ -94,27 +94,32 @@ test "a time has just the places that were asked for, zeros included" {
 
 const tenths = "epoch=1900-03-01 rate=10 wrap=none fictitious=1900-02-29,1900-02-30"
 const rounded_up = "time rounded up by 300000000 ns"
+const rounded_down = "time rounded down by 700000000 ns"
 
-test "a real time is never rounded onto a fictitious day" {
+test "a real time is never rounded onto a fictitious day, or past one" {
   expect lines(tenths, "1900", "-1728003", places: 0)
-    == "-1728003\t0\t1900-03-01T00:00:00\tbefore the epoch; {rounded_up}\n"
+    == "-1728003\t0\t1900-02-28T23:59:59\tbefore the epoch; {rounded_down}\n"
 }
 
-test "a fictitious day keeps its flag when it's rounded up to the next day" {
-  (count, day) = each(("-864003", "02-30"), ("-3", "03-01"))
+test "a time on a fictitious day stays on it, and keeps its flag" {
+  (count, day) = each(("-864003", "02-29"), ("-3", "02-30"))
   expect lines(tenths, "1900", count, places: 0)
-    == "{count}\t0\t1900-{day}T00:00:00\tfictitious day; before the epoch; {rounded_up}\n"
+    == "{count}\t0\t1900-{day}T23:59:59\tfictitious day; before the epoch; {rounded_down}\n"
 }
 
-test "the other clock goes by the exact day, and not by the one that's shown" {
-  notes = "fictitious day; before the epoch; {rounded_up}; the other clock has no such day"
+test "the other clock goes by the exact day, and its fictitious days don't stop a carry" {
+  notes = "fictitious day; before the epoch; {rounded_down}; the other clock has no such day"
   expect lines(tenths, "1900", "-3", to: unix, places: 0)
-    == "-3\t0\t1900-03-01T00:00:00\t-\t-\t{notes}\n"
+    == "-3\t0\t1900-02-30T23:59:59\t-\t-\t{notes}\n"
+  expect lines("epoch=1900-03-01 rate=10 wrap=none", "1900", "-3", to: tenths, places: 0)
+    == "-3\t0\t1900-03-01T00:00:00\t-1728003\t0\tbefore the epoch; {rounded_up}\n"
 }
 
-test "the years go by the exact time, and not by the one that's shown" {
+test "the years go by the exact time, and a time is only carried into one of them" {
   clock = "epoch=2000-01-01 rate=10 wrap=none"
   expect lines(clock, "1999", "-3", places: 0)
+    == "-3\t0\t1999-12-31T23:59:59\tbefore the epoch; {rounded_down}\n"
+  expect lines(clock, "1999..2000", "-3", places: 0)
     == "-3\t0\t2000-01-01T00:00:00\tbefore the epoch; {rounded_up}\n"
   expect lines(clock, "2000", "-3", places: 0) == "-3\t-\t-\tno candidate in these years\n"
 }

@@ -14,26 +14,54 @@ pub type Places = Int where 0 <= it <= 9
 // `added` is the seconds that rounding added, so it's negative if the time was rounded down.
 pub data RoundedTime { date: Date, units: Int, added: Fraction }
 
-// Whether the time is within half a unit of the instant, and `added` is exactly how far it is from
-// it. Half a unit may be added but not dropped, so a tie goes to the later time.
+// A time may be carried past midnight just if both days are real, and the next is in the years.
+spec fn may_carry(search: Search, date: Date, next: Date) -> Bool {
+  search.clock.calendar.leads_to(date, next)
+    and date.exists()
+    and next.exists()
+    and search.years.include_day(next)
+}
+
+fn day_to_carry_into(search: Search, date: Date) -> Date? {
+  claim if result is some(day) { may_carry(search, date, day) }
+  claim every day: Date {
+    if may_carry(search, date, day) { result == some(day) }
+  }
+
+  next = search.clock.calendar.day_after(date)
+  prove every day: Date {
+    if search.clock.calendar.leads_to(date, day) { day == next }
+  } by {
+    calendars.positions_follow_dates(search.clock.calendar, day, next)
+  }
+
+  if date.is_real() and next.is_real() and search.years.has(next) { next } else { none }
+}
+
+// Whether the time is the nearest that may be shown, and `added` is exactly how far it is from the
+// instant. Half a unit may be added but not dropped, so a tie goes to the later time. Only a day's
+// last time may be further off, and only if nothing may be carried out of that day.
 pub spec fn RoundedTime.is_nearest_to(
   self,
   instant: Instant,
   places: Places,
-  calendar: Calendar,
+  search: Search,
 ) -> Bool {
   per_second = Int(10).power(places)
   (above, below) = (instant.seconds.numerator.value(), instant.seconds.denominator.value())
   carried = if @date == instant.date { 0 } else { 86_400 * per_second }
-  (@date == instant.date or calendar.leads_to(instant.date, @date))
+  is_held_back = @units == 86_400 * per_second - 1
+    and every next: Date { not may_carry(search, instant.date, next) }
+  (@date == instant.date or (may_carry(search, instant.date, @date) and @units == 0))
     and 0 <= @units < 86_400 * per_second
     and @added.denominator.value() == per_second * below
     and @added.numerator.value() == (carried + @units) * below - above * per_second
-    and -below < 2 * @added.numerator.value() <= below
+    and 2 * @added.numerator.value() <= below
+    and (-below < 2 * @added.numerator.value() or is_held_back)
 }
 
 pub fn to_nearest(instant: Instant, places: Places, search: Search) -> RoundedTime {
-  claim result.is_nearest_to(instant, places, search.clock.calendar)
+  claim result.is_nearest_to(instant, places, search)
 
   // The date stays in the years, and the instant's flag for a fictitious day is true of it too.
   claim if search.years.include(instant) { search.years.include_day(result.date) }
@@ -43,13 +71,23 @@ pub fn to_nearest(instant: Instant, places: Places, search: Search) -> RoundedTi
   per_second = Int(10).pow(places)
   scale = Integer.from_int(per_second)
   nearest = instant.seconds.mul(Fraction.whole(scale)).nearest()
-  added = Fraction { numerator: nearest, denominator: scale }.sub(instant.seconds)
   units = nearest.to_int() else panic("a day's nanoseconds fit in an Int")
-  if units == 24 * 60 * 60 * per_second {
-    RoundedTime { date: search.clock.calendar.day_after(instant.date), units: 0, added }
+  proof nearest_is_at_most_midnight(instant, units, per_second)
+  if units < 24 * 60 * 60 * per_second {
+    moved_to(instant, units, per_second)
+  } else if day_to_carry_into(search, instant.date) is some(date) {
+    RoundedTime { ..moved_to(instant, units, per_second), date, units: 0 }
   } else {
-    RoundedTime { date: instant.date, units, added }
+    moved_to(instant, units - 1, per_second)
   }
+}
+
+// Moves the instant to this many units after its own day began.
+fn moved_to(instant: Instant, units: Int, per_second: Int) -> RoundedTime {
+  require per_second > 0
+
+  time = Fraction { numerator: Integer.from_int(units), denominator: Integer.from_int(per_second) }
+  RoundedTime { date: instant.date, units, added: time.sub(instant.seconds) }
 }
 
 // No two moments are rounded to the same time by the same amount. So that time and the amount
@@ -67,9 +105,7 @@ pub proof fn rounding_loses_nothing(a: Instant, b: Instant, places: Places, sear
   spec a_days = Int(x.date != a.date)
   spec b_days = Int(y.date != b.date)
   same_amount_means_same_time(a, a_days, b, b_days, x.units, Int(10).power(places))
-  if a_days == 1 {
-    calendars.day_before_is_unique(calendar, a.date, b.date, x.date)
-  }
+  calendars.positions_follow_dates(calendar, a.date, b.date)
 }
 
 // The earlier of two moments is never rounded to the later time.
@@ -81,4 +117,6 @@ pub proof fn rounding_keeps_order(a: Instant, b: Instant, places: Places, search
   require calendar.counts(a.date), calendar.counts(b.date), a.precedes(b)
 
   claim x.date.precedes(y.date) or (x.date == y.date and x.units <= y.units)
+
+  nearest_times_keep_order(a, x, b, y, places, search)
 }

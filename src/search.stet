@@ -17,6 +17,12 @@ pub spec fn Years.include_day(self, date: Date) -> Bool {
 
 pub spec fn Years.include(self, instant: Instant) -> Bool { @include_day(instant.date) }
 
+pub fn Years.has(self, date: Date) -> Bool {
+  claim result == @include_day(date)
+
+  @first.compare(date.year) <= 0 and date.year.compare(@last) <= 0
+}
+
 // One meaning of a count: the counter had wrapped `wraps` times, after `ticks` ticks in all.
 pub data Candidate { wraps: Integer, ticks: Integer, instant: Instant }
 

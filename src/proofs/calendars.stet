@@ -29,17 +29,15 @@ pub proof fn positions_are_in_order(calendar: Calendar, a: Date, b: Date) {
   dates.numbers_are_in_order(a, b)
 }
 
-// Only one real day, and only one fictitious day, can lead to a date.
-pub proof fn day_before_is_unique(calendar: Calendar, a: Date, b: Date, next: Date) {
-  require calendar.counts(a), calendar.counts(b), a.exists() == b.exists()
-  require calendar.leads_to(a, next), calendar.leads_to(b, next)
-  claim a == b
+// Two days that are counted compare as their positions do.
+pub proof fn positions_follow_dates(calendar: Calendar, a: Date, b: Date) {
+  require calendar.counts(a), calendar.counts(b)
+  claim (calendar.position(a) < calendar.position(b)) == a.precedes(b)
+  claim (calendar.position(a) == calendar.position(b)) == (a == b)
 
   if a.precedes(b) {
-    dates.numbers_are_in_order(a, b)
     positions_are_in_order(calendar, a, b)
   } else if b.precedes(a) {
-    dates.numbers_are_in_order(b, a)
     positions_are_in_order(calendar, b, a)
   } else {
     a.year.equals_by_value(b.year)
