@@ -425,3 +425,26 @@ test "a tie on the eve of a fictitious day is rounded down, in a log too" with s
     expect run_command(command, input: "0\teve\t1900-02-28T23:59:59\n") == CommandResult { stdout }
   })
 }
+
+const name_has_cr = "the name has a CR in it, and lines must end with LF or CR LF"
+
+test "entries that end with a lone CR don't vanish into a name" with scenarios {
+  stderr = "epochs: line 1: {name_has_cr}\n"
+  with_tool(() => {
+    expect run_command(gps_log, input: "100\tstart\r50\r20\r")
+      == CommandResult { exit_code: 1, stdout: log_header, stderr }
+  })
+}
+
+test "a name can't begin with a CR, but the CR of a CR LF is no part of it" with scenarios {
+  input = "1010\tfirst\r\n1020\t\r1021\r\n6\tlast\t1999-10-03\r\n"
+  stdout = """
+    {log_header}first\t1\t1010\t0\t1999-05-16T00:00:00\t-
+    last\t1\t6\t1\t1999-10-03T00:00:00\t-
+
+    """
+  with_tool(() => {
+    expect run_command("{gps_log} --max-gap 6048000", input)
+      == CommandResult { exit_code: 1, stdout, stderr: "epochs: line 2: {name_has_cr}\n" }
+  })
+}
