@@ -28,6 +28,27 @@ test "a line is refused for its count, its fields or its known dates" {
   expect refusal("5\t\t1999-03-02..1999-03-01") == "1999-03-02 is after 1999-03-01"
 }
 
+fn any_entry() -> Text {
+  "5{each("", "\t", "\ta", "\t a ", "\t\t", "\ta\t", "\t\t1999-03-01..", "\ta\t1999-03-01")}"
+}
+
+test "however its lines end, a log has all its entries or else a refusal" {
+  size = each(1..=2)
+  var text = ""
+  for _ in 0..size {
+    text.add("{any_entry()}{each("\n", "\r\n", "\r", "\r\r", "\n\r")}")
+  }
+
+  log = read(text.lines().map(line => copy line.bytes), gps_weeks())
+  if log.refusals.is_empty() {
+    expect log.entries.size == size
+  } else {
+    expect text.replace("\r\n", "\n").has('\r')
+  }
+
+  expect log.entries.all(entry => entry.fields.name == "" or entry.fields.name == "a")
+}
+
 test "a refused line takes a place among the entries, and a blank one doesn't" {
   log = read(["", "1", " \t\t\t\t", "x", "2"], gps_weeks())
   expect log.entries.map(entry => (entry.line_number, entry.position)) == [(2, 0), (5, 2)]

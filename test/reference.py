@@ -328,6 +328,7 @@ def check_one_log(places):
             holds, fields = None, rng.choice([
                 [rng.choice(MALFORMED_COUNTS), name, known],
                 [label, name, known, ""],
+                [label, rng.choice([f"\r{name}", f"{name}\r", f"{name}\r{label}"]), known],
                 [label, name, rng.choice(["..", "1900", day_text((middle, 4, 31))])],
             ])
 
