@@ -57,12 +57,16 @@ None.
 
 ## Other rules for a log
 - Candidates that are ruled out cost no time, so 100,000 entries take seconds.
-- Line numbers count blank lines too. A line of only spaces and tabs is blank, and takes up no gap.
+- Line numbers count blank lines too. A line of only spaces, tabs, CRs and form feeds is blank, and
+  takes up no gap.
 - Every tab starts a field. So a line that begins with one has no count, and a line with three has
   too many fields, even if the last is empty. Both are refused.
 - A name loses only the spaces around it. A CR or a form feed around a COUNT or a KNOWN is ignored
   too, as it is around a count without `--log`.
-- A KNOWN of `..` alone, or with spaces next to its `..`, is malformed.
+- A CR in a name is the fault that's reported, whatever else is wrong with its line. A CR at the
+  very end of the input isn't a line's ending, so after a name it's refused too.
+- Entries that ran together for want of an LF are one refused line, and so add just one gap.
+, or with spaces next to its `..`, is malformed.
 - A KNOWN that holds none of its entry's candidates isn't refused. The log then has no reading, as
   it does if an entry has no candidate in the years.
 - A refused line's entry needn't fall on a tick. With one tick a second and a gap of 3/2, its

@@ -99,6 +99,7 @@ these four are in order, at most a week apart, and one was made in March 1999:
 **Entries.** Each line that isn't blank is an entry, in the order that they happened. It has up to
 three fields, separated by tabs: COUNT, NAME and KNOWN. The last two may be empty or absent, and
 spaces around a field are ignored. Names needn't be unique or UTF-8, and are printed byte for byte.
+Lines must end with LF or CR LF, and the CR of a CR LF is no part of a name.
 
 KNOWN is `FIRST..LAST`, with both ends included. Each end is written as an epoch is, and may be on
 one of the clock's fictitious days. One end may be left out, as in `..1999-03-31`, and a lone value
@@ -127,11 +128,11 @@ the name, or the line number if there's none, and `candidates` is how many are l
 empty log gets just the header. Candidates that are ruled out take no time, so 100,000 entries take
 seconds, even if each had billions.
 
-**Refused lines.** A line is refused if it has a bad count, more than three fields, or a KNOWN
-that's malformed, reversed or on a day that the clock doesn't count. It gets one message with its
-line number and isn't listed, and the exit code is 1. It still stands for an entry of which nothing
-is known. So the entries around one refused line may be two gaps apart, around two refused lines
-three gaps, and so on.
+**Refused lines.** A line is refused if it has a bad count, a CR anywhere in its name, more than
+three fields, or a KNOWN that's malformed, reversed or on a day that the clock doesn't count. It
+gets one message with its line number and isn't listed, and the exit code is 1. It still stands for
+an entry of which nothing is known. So the entries around one refused line may be two gaps apart,
+around two refused lines three gaps, and so on.
 
 **No reading.** If the log has none, only the header is printed, and the exit code is 3, even if
 lines were refused. Those are still reported. One more message gives the first line such that the

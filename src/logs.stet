@@ -25,6 +25,7 @@ pub spec fn is_entry(line: [u8], clock: LegacyClock) -> Bool {
   opaque
   known = field(line, 2).trim().utf8_lossy()
   line.parts('\t').size <= 3
+    and not field(line, 1).has('\r')
     and notation.is_count(field(line, 0).trim().utf8_lossy(), clock)
     and (known.size == 0 or descriptions.is_period(known, clock.calendar))
 }
@@ -70,15 +71,21 @@ fn read_fields(line: [u8], clock: LegacyClock) -> Fields {
   }
 
   fields = line.split('\t').list()
+  name = fields.get(1) else ""
+
+  // This comes first, since lines that ran together may also seem to have too many fields.
+  if name.has('\r') {
+    fail Mistake { message: "the name has a CR in it, and lines must end with LF or CR LF" }
+  }
+
   if fields.size > 3 { fail Mistake { message: "there are more than three fields" } }
   label = fields[0].trim().utf8_lossy()
   count = notation.read_count(label, clock)
-  name = (fields.get(1) else "").trim_chars(" ")
   known = (fields.get(2) else "").trim().utf8_lossy()
   Fields {
     label,
     count,
-    name,
+    name: name.trim_chars(" "),
     known: if known.is_empty() { Period {} } else { notation.read_period(known, clock.calendar) },
   }
 }

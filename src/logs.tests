@@ -15,7 +15,7 @@ test "the last two fields may be empty or absent" {
 }
 
 test "spaces around a field are ignored, and the rest of a name is kept byte for byte" {
-  name: List<u8> = [0xa0, ' ', 0, 0xff, '\r']
+  name: List<u8> = [0xa0, ' ', 0, 0xff, 0x0c]
   fields = read_fields(concat(["5\t  ", name, " \t 1999-03-01.. "]), gps_weeks())
   expect fields.name == name
   expect fields.known == notation.read_period("1999-03-01..", gps_weeks().calendar)
@@ -26,6 +26,12 @@ test "a line is refused for its count, its fields or its known dates" {
   expect refusal("1024\ta") == "1024 doesn't fit a counter that wraps at 1024"
   expect refusal(each("5\t\t\t", "5\ta\t1999-03-01\tb")) == "there are more than three fields"
   expect refusal("5\t\t1999-03-02..1999-03-01") == "1999-03-02 is after 1999-03-01"
+}
+
+test "a CR anywhere in a name is blamed on the line's ending, whatever else is wrong" {
+  name = each("\r", "\ra", "a\r", " a\r ", "a\rb")
+  expect refusal("{each("5", "5\r6")}\t{name}{each("", "\t", "\t1999-03-01", "\tb\r7\tc")}")
+    == "the name has a CR in it, and lines must end with LF or CR LF"
 }
 
 fn any_entry() -> Text {
