@@ -73,6 +73,14 @@ test "a mistake in an option stops the command before it prints" with scenarios 
   })
 }
 
+test "asking for the help succeeds" with scenarios {
+  command = each("--help", "-h", "{gps_weeks} --years 1980 -h")
+  with_tool(() => {
+    CommandResult { exit_code, stdout, stderr } = run_command(command)
+    expect exit_code == 0 and stdout.contains("ticks per second") and stderr == ""
+  })
+}
+
 test "a reader that goes away ends the tool with 141" with scenarios {
   with_tool(() => {
     process = start_command("{gps_weeks} --years 1980 0")

@@ -2,7 +2,8 @@
 # Runs the built program, $PROGRAM, in an empty folder.
 set -eu
 
-"$PROGRAM" --help | grep -q 'ticks per second'
+"$PROGRAM" --help > out
+grep -q 'ticks per second' out
 
 "$PROGRAM" --clock 'epoch=1899-12-31 rate=1/86400 wrap=none fictitious=1900-02-29' \
   --years 1900 59 60 61 > out
