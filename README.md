@@ -58,6 +58,7 @@ dropped. A count with no candidate gets a line that says so.
 
 It exits with 1 if it refused some count, after it has listed the others. It exits with 2 for a
 mistake in an option, or if reading or writing failed, and with 141 if its reader closed the pipe.
+`--help` and `-h` exit with 0, unless the help can't be written.
 
 ## Showing fewer places
 `--places N` rounds each time to the nearest N decimal places of a second. N is one digit, 0 to 9,
@@ -203,7 +204,8 @@ proved complete only if the run exits with 0 or 1.
 **Exit codes.**
 - The exit code is 2 if an option is wrong, or if reading standard input or writing standard output
   reports a failure. Otherwise it's 3 for a log with no reading. Any other run that lists counts or
-  a log exits with 1 if it refused a count or a line, and with 0 if it didn't.
+  a log exits with 1 if it refused a count or a line, and with 0 if it didn't. Asking for the help
+  exits with 0 unless writing it fails.
 
 The proofs rely on the claims of Stet's own libraries, for big numbers, dates and text. No index,
 conversion or arithmetic in this program's own code can panic, short of 2^63 lines of input. The

@@ -305,9 +305,11 @@ fn run(options: Options) -> u8 {
 
 // Prints the help, or what's wrong with the command line, and returns the exit code.
 fn explain_usage(reason: cli.Error) -> u8 {
+  var exit_code = failure_code
+
   // By itself, cli.report wouldn't notice that the help was lost.
-  io.with_stdout(_ => { _ = cli.report(reason) })
-  reason.exit_code()
+  io.with_stdout(_ => { exit_code = cli.report(reason) })
+  exit_code
 }
 
 // Apart from the help, all that's written is the header and the text of the lines, each once.
@@ -344,7 +346,10 @@ fn main() -> u8 {
   }
 
   claim run.calls.size == Int(cli.read<Options> returned _)
-  claim every cli.read<Options>(_) failed stop { stop.reason is :help or result == 2 }
+  claim every cli.read<Options>(_) failed stop {
+    result == if stop.reason is :help and io.with_stdout never failed { 0 } else { 2 }
+  }
+
   claim every run(_) returned code { result == code }
   claim if run failed _ or io.with_stdout failed _ { result == 2 }
 
