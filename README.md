@@ -141,6 +141,11 @@ entries up to and including it have no reading. The mistake may be on that line 
 
 `--log` with a COUNT, `--max-gap` without `--log` and a bad SECONDS are mistakes in an option.
 
+## Mistakes that it can't notice
+- `--years 1970 2030`, with a space for the dots, searches just 1970 and takes 2030 as a count.
+- A last line needs no newline, so one that was cut short is taken as it stands.
+- The second field of a log's line is always a name, even if it looks like a date.
+
 ## What's proved
 These hold for every clock, count, log and range of years. The proofs begin once your input has
 been split into options and lines, so it's only tested that none is lost before then. A list is
