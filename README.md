@@ -234,7 +234,7 @@ on 600 random runs. It draws years up to 10^30 on both sides of zero, epochs tha
 finer than a nanosecond, counts that are negative or refused, each way to write a number, and both
 ways to give counts. It does the same on 800 random logs, where the model tries every pair of
 neighbors' candidates, and only the messages' line numbers are compared. Then it tries 600 more of
-each with `--places`, including ties and carries around fictitious days. test/large.sh tries long
-lists, a count of 20,000 digits, a log of 100,000 entries, and getting 200,000 counts back from
-their rounded times. test/lost_output.py checks the exit code when each kind of output can't be
-written.
+each with `--places`, including ties, and the midnights around fictitious days and at the end of the
+years. test/large.sh tries long lists, a count and a KNOWN of 20,000 digits, a log of 100,000
+entries, and getting 200,000 counts back from their rounded times. test/lost_output.py checks the
+exit code when each kind of output can't be written.

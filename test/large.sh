@@ -22,6 +22,7 @@ tail -n +2 out | cut -f 3 | LC_ALL=C sort -c -u
 
 # 146,097 days are 400 years, however many zeros follow them.
 zeros=$(printf '%020000d' 0)
+nines=$(echo "$zeros" | tr 0 9)
 days='epoch=0000-01-01 rate=1/86400 wrap=none'
 "$PROGRAM" --clock "$days" --to "$days" --years "400$zeros" "146097$zeros" > out
 test "$(tail -n 1 out | cut -f 3)" = "400$zeros-01-01T00:00:00"
@@ -31,6 +32,15 @@ test "$(tail -n 1 out | cut -f 4)" = "146097$zeros"
 tenths="epoch=400$zeros-01-01 rate=10 wrap=none"
 "$PROGRAM" --clock "$tenths" --years "0..400$zeros" --places 0 -1 > out
 test "$(tail -n 1 out | cut -f 3)" = "400$zeros-01-01T00:00:00"
+
+# But not if that year is beyond the last.
+"$PROGRAM" --clock "$tenths" --years "399$nines" --places 0 -1 > out
+test "$(tail -n 1 out | cut -f 3)" = "399$nines-12-31T23:59:59"
+
+# A LAST's last digit counts, however many come before it. This one ends just short of a second.
+printf '0\ta\t..1970-01-01T00:00:00.%s\n' "$nines" \
+  | "$PROGRAM" --clock 'epoch=1970-01-01 rate=3 wrap=1' --years 1970 --log > out
+test "$(tail -n 1 out | cut -f 2,5)" = "$(printf '3\t1970-01-01T00:00:00.666666666')"
 
 # Each of 100,000 entries has billions of candidates, and only the last one's date settles them.
 fast='epoch=1970-01-01 rate=10^6 wrap=2^16'
