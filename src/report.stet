@@ -220,7 +220,6 @@ pub proof fn shown_time_keeps_its_candidate(
     last_digit_covers_what_was_dropped(instant, time, Int(10).power(9 - places))
   }
 
-  if period.first is some(start) { start.date.year.equals_by_value(instant.date.year) }
   if period.last is some(end) { end.date().year.equals_by_value(instant.date.year) }
 }
 

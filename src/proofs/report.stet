@@ -13,6 +13,4 @@ proof fn last_digit_covers_what_was_dropped(instant: Instant, time: spelling.Rat
   prove unit >= 1
   prove nanoseconds == time.numerator * unit
   prove nanoseconds * below <= above * time.denominator * unit < (nanoseconds + unit) * below
-  scaling_keeps_order(time.numerator * below, above * time.denominator, unit)
-  scaling_keeps_order(above * time.denominator, (time.numerator + 1) * below, unit)
 }

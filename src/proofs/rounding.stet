@@ -6,9 +6,6 @@ proof fn nearest_is_at_most_midnight(instant: Instant, units: Int, per_second: I
   require per_second > 0, 2 * (units * below - above * per_second) <= below
 
   claim units <= 86_400 * per_second
-
-  scaling_keeps_order(above, below * 86_400, per_second)
-  scaling_keeps_order(units, 86_400 * per_second + 1, below)
 }
 
 // If the same amount takes two times of day to the same units, then both or neither were carried.
@@ -50,11 +47,8 @@ proof fn units_keep_order(a: Fraction, a_units: Int, b: Fraction, b_units: Int, 
 
   claim a_units <= b_units
 
-  scaling_keeps_order(2 * a_added, a_parts, b_parts)
   scaling_keeps_order(-b_parts, 2 * b_added, a_parts)
   scaling_keeps_order(a.excess_over(b), 0, per_second)
-  prove (a_units - b_units) * (a_parts * b_parts) < a_parts * b_parts
-  scaling_keeps_order(a_units - b_units, 1, a_parts * b_parts)
 }
 
 proof fn nearest_times_keep_order(
