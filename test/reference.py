@@ -59,7 +59,7 @@ def invented_days(year):
 class Clock:
     """A random clock, whose fictitious days are near the middle year or its epoch."""
 
-    def __init__(self, middle):
+    def __init__(self, middle, shown_places=None):
         epoch_year = rng.choice([middle + rng.randint(-2, 2)] * 2 + [any_year()])
         choices = invented_days(middle) + invented_days(epoch_year)
         listed = rng.sample(choices, rng.choice([0, rng.randint(1, len(choices))]))
@@ -69,6 +69,9 @@ class Clock:
         self.epoch_day = rng.choice([rng.choice(self.days(epoch_year))] * 3 + listed[:3])
         places = rng.choice([1, 9, 9, 10, 30])
         units = rng.choice([0, DAY * 10**places - 1] + [rng.randrange(DAY * 10**places)] * 2)
+        if shown_places is not None and rng.random() < 0.2:  # An epoch that's a tie makes more.
+            places = shown_places + 1
+            units = rng.choice([DAY * 10**places - 5, rng.randrange(5, DAY * 10**places, 10)])
         self.epoch = self.position(self.epoch_day) * DAY + Fraction(units, 10**places)
         self.is_epoch_finer_than_a_nanosecond = self.epoch * 10**9 % 1 != 0
 
@@ -203,7 +206,7 @@ def check_one_run(places):
     middle = rng.choice([1900, any_year(), any_year()])
     nearby = range(middle - 2, middle + 3)
     first, last = sorted(rng.choices(nearby, k=2))
-    source, target = Clock(middle), rng.choice([None, Clock(middle), Clock(middle)])
+    source, target = Clock(middle, places), rng.choice([None, Clock(middle), Clock(middle)])
     is_piped = rng.random() < 0.5
     texts, errors = [], []
     lines = ["count\twraps\ttime\t" + "to_count\tto_wraps\t" * bool(target) + "notes"]
@@ -243,14 +246,14 @@ def draw_known(clock, day, seconds):
     def draw_end(direction):
         """Returns its text, its day, and the number and size of the units that are written."""
         days = [other for year in range(day[0] - 1, day[0] + 2) for other in clock.days(year)]
-        distance = direction * rng.choice([0, 0, 0, 1, 30, 300])
+        distance = direction * rng.choice([0] * 6 + [1, 30, 300])
         end_day = days[days.index(day) + distance]
         if rng.random() < 0.4:
             return day_text(end_day), end_day, 0, DAY
         places = rng.choice([0, 1, 2, 9, 12])
         per_day = DAY * 10**places
-        near = (seconds * 10**places // 1 + rng.choice([0, 0, 0, -1, 1])) % per_day
-        units = rng.choice([0, per_day - 1, rng.randrange(per_day)] + [near] * 3)
+        near = (seconds * 10**places // 1 + rng.choice([0, -1] * 3 + [1])) % per_day
+        units = rng.choice([0, per_day - 1, rng.randrange(per_day)] + [near] * 6)
         text = f"{day_text(end_day)}T{padded_time_text(units, places)}"
         return text, end_day, units, Fraction(1, 10**places)
 
@@ -318,7 +321,7 @@ def check_one_log(places):
         count = ticks % (source.wrap * rng.choice([1, 1, -1])) if source.wrap else ticks
         moments = list(source.moments(count, years))
         known, holds = "", lambda time: True
-        if moments and rng.random() < 0.3:
+        if moments and rng.random() < 0.4:
             known, holds = draw_known(source, *min(moments, key=lambda m: abs(m[1] - ticks))[2:])
         label, name = number_text(count), rng.choice(["", "a", "a", "caf\xe9 \x85\xa0"])
         fields = [label, name, known]
