@@ -2,13 +2,77 @@
 import server/scenarios { CommandResult, run_command, start_command }
 
 const gps_weeks = "--clock 'epoch=1980-01-06 rate=1/604800 wrap=1024'"
+const gps_log = "{gps_weeks} --years 1980..2030 --log"
+const sixty_hertz = "--clock 'epoch=1971-01-01 rate=60 wrap=2^32'"
+
 const header = "count\twraps\ttime\tnotes\n"
+const log_header = "entry\tcandidates\t{header}"
+const name_has_cr = "the name has a CR in it, and lines must end with LF or CR LF"
 
 fn with_tool(scene: fn()) { scenarios.run(main, autostart: false, scene) }
 
 fn refusal(message: Str) -> CommandResult {
   CommandResult { exit_code: 2, stderr: "epochs: {message}\n" }
 }
+
+// ---- Options and the help ----
+
+test "asking for the help succeeds" with scenarios {
+  command = each("--help", "-h", "{gps_weeks} --years 1980 -h")
+  with_tool(() => {
+    CommandResult { exit_code, stdout, stderr } = run_command(command)
+    expect exit_code == 0 and stdout.contains("ticks per second") and stderr == ""
+  })
+}
+
+test "a mistake in an option stops the command before it prints" with scenarios {
+  with_tool(() => {
+    expect run_command("--clock rate=1 --years 1980 0") == refusal("--clock: epoch= is needed")
+    expect run_command("{gps_weeks} --years 1990..1980 0") == refusal("--years: 1990 is after 1980")
+    expect run_command("{gps_weeks} --years 1980 --to rate=1 0")
+      == refusal("--to: epoch= is needed")
+    expect run_command("{gps_weeks} 0").exit_code == 2
+    expect run_command("{gps_weeks} --years 1980 --years 1999 0").exit_code == 2
+  })
+}
+
+test "the places are one digit, and are given once" with scenarios {
+  places = each("10", "-1", "ms", "x", "03", "+3", "0x3", " 3", "")
+  with_tool(() => {
+    expect run_command("{sixty_hertz} --years 1971 --places '{places}' 1")
+      == refusal("--places: '{places}' isn't one digit, from 0 to 9")
+    expect run_command("{sixty_hertz} --years 1971 --places 3 --places 3 1")
+      == refusal("--places was given twice (see --help)")
+  })
+}
+
+test "a log can't be given as arguments" with scenarios {
+  with_tool(() => {
+    expect run_command("{gps_log} 100")
+      == refusal("--log reads standard input, so it takes no COUNT")
+  })
+}
+
+test "a gap needs a log, and is written as a rate is" with scenarios {
+  seconds = each("0", "-1", "1.5", "1/0", "1m", "")
+  with_tool(() => {
+    expect run_command("{gps_weeks} --years 1980..2030 --max-gap 60 100")
+      == refusal("--max-gap needs --log")
+    expect run_command("{gps_log} --max-gap '{seconds}'")
+      == refusal("--max-gap: '{seconds}' isn't a positive whole number or a fraction like 1/50")
+    expect run_command("{gps_log} --max-gap 0x10/2^3") == CommandResult { stdout: log_header }
+  })
+}
+
+test "--log may be repeated, but a gap may not" with scenarios {
+  with_tool(() => {
+    expect run_command("{gps_log} --log") == CommandResult { stdout: log_header }
+    expect run_command("{gps_log} --max-gap 1 --max-gap 2")
+      == refusal("--max-gap was given twice (see --help)")
+  })
+}
+
+// ---- Listing counts ----
 
 test "counts come from the arguments, or else from standard input" with scenarios {
   stdout = """
@@ -24,19 +88,6 @@ test "counts come from the arguments, or else from standard input" with scenario
     expect run_command("{command} 0x10 -1") == CommandResult { stdout }
     expect run_command(command, input: " 0x10\r\n\n-1") == CommandResult { stdout }
     expect run_command(command, input: "") == CommandResult { stdout: header }
-  })
-}
-
-test "every candidate is restated on the other clock" with scenarios {
-  stdout = """
-    count\twraps\ttime\tto_count\tto_wraps\tnotes
-    0\t0\t1980-01-06T00:00:00\t315964800\t0\t-
-    0\t1\t1999-08-22T00:00:00\t935280000\t0\t-
-
-    """
-  with_tool(() => {
-    expect run_command("{gps_weeks} --years 1980..1999 --to 'epoch=1970-01-01 rate=1 wrap=none' 0")
-      == CommandResult { stdout }
   })
 }
 
@@ -62,25 +113,6 @@ test "a byte-order mark is ignored, and a lone CR doesn't end a line" with scena
   })
 }
 
-test "a mistake in an option stops the command before it prints" with scenarios {
-  with_tool(() => {
-    expect run_command("--clock rate=1 --years 1980 0") == refusal("--clock: epoch= is needed")
-    expect run_command("{gps_weeks} --years 1990..1980 0") == refusal("--years: 1990 is after 1980")
-    expect run_command("{gps_weeks} --years 1980 --to rate=1 0")
-      == refusal("--to: epoch= is needed")
-    expect run_command("{gps_weeks} 0").exit_code == 2
-    expect run_command("{gps_weeks} --years 1980 --years 1999 0").exit_code == 2
-  })
-}
-
-test "asking for the help succeeds" with scenarios {
-  command = each("--help", "-h", "{gps_weeks} --years 1980 -h")
-  with_tool(() => {
-    CommandResult { exit_code, stdout, stderr } = run_command(command)
-    expect exit_code == 0 and stdout.contains("ticks per second") and stderr == ""
-  })
-}
-
 test "a reader that goes away ends the tool with 141" with scenarios {
   with_tool(() => {
     process = start_command("{gps_weeks} --years 1980 0")
@@ -89,159 +121,22 @@ test "a reader that goes away ends the tool with 141" with scenarios {
   })
 }
 
-const gps_log = "{gps_weeks} --years 1980..2030 --log"
-const log_header = "entry\tcandidates\t{header}"
+// ---- Restating on another clock ----
 
-test "a log's order rules out some candidates, and the rest are all listed" with scenarios {
+test "every candidate is restated on the other clock" with scenarios {
   stdout = """
-    {log_header}survey A\t2\t1000\t0\t1999-03-07T00:00:00\t-
-    survey A\t2\t1000\t1\t2018-10-21T00:00:00\t-
-    3\t2\t20\t1\t2000-01-09T00:00:00\t-
-    3\t2\t20\t2\t2019-08-25T00:00:00\t-
-    4\t2\t20\t1\t2000-01-09T00:00:00\t-
-    4\t2\t20\t2\t2019-08-25T00:00:00\t-
-    survey B\t2\t300\t1\t2005-05-22T00:00:00\t-
-    survey B\t2\t300\t2\t2025-01-05T00:00:00\t-
+    count\twraps\ttime\tto_count\tto_wraps\tnotes
+    0\t0\t1980-01-06T00:00:00\t315964800\t0\t-
+    0\t1\t1999-08-22T00:00:00\t935280000\t0\t-
 
     """
   with_tool(() => {
-    expect run_command(gps_log, input: "1000\tsurvey A\n\n20\n20\t\t\n300\t survey B \n")
+    expect run_command("{gps_weeks} --years 1980..1999 --to 'epoch=1970-01-01 rate=1 wrap=none' 0")
       == CommandResult { stdout }
   })
 }
 
-test "a log with nothing to list still has its header" with scenarios {
-  with_tool(() => {
-    expect run_command(gps_log, input: each("", "\n \t\n")) == CommandResult { stdout: log_header }
-    stderr = "epochs: line 1: 'x' isn't a whole number\n"
-    expect run_command(gps_log, input: "x\n")
-      == CommandResult { exit_code: 1, stdout: log_header, stderr }
-  })
-}
-
-test "a log with no reading lists nothing, and every refused line is reported" with scenarios {
-  stderr = """
-    epochs: line 2: 'x' isn't a whole number
-    epochs: line 7: there are more than three fields
-    epochs: line 5: no reading fits the log up to here
-
-    """
-  with_tool(() => {
-    input = "100\ta\t2001-07-22\nx\tb\n\n50\tc\n40\td\n30\te\n1\t\t\t\n"
-    expect run_command(gps_log, input) == CommandResult { exit_code: 3, stdout: log_header, stderr }
-  })
-}
-
-test "--log may be repeated, but a gap may not" with scenarios {
-  with_tool(() => {
-    expect run_command("{gps_log} --log") == CommandResult { stdout: log_header }
-    expect run_command("{gps_log} --max-gap 1 --max-gap 2")
-      == refusal("--max-gap was given twice (see --help)")
-  })
-}
-
-test "a log can't be given as arguments" with scenarios {
-  with_tool(() => {
-    expect run_command("{gps_log} 100")
-      == refusal("--log reads standard input, so it takes no COUNT")
-  })
-}
-
-test "one known month and a gap settle a whole log" with scenarios {
-  command = "--clock 'epoch=1998-01-01 rate=1000 wrap=2^32' --years 1998..2001 --log"
-  input = """
-    4000000000\tstart
-    4294000000\tdisk full
-    100000000\tmemo\t1999-03-01..1999-03-31
-    704800000\tstop
-
-    """
-  stdout = """
-    {log_header}start\t1\t4000000000\t8\t1999-03-20T23:28:58.368\t-
-    disk full\t1\t4294000000\t8\t1999-03-24T09:08:58.368\t-
-    memo\t1\t100000000\t9\t1999-03-25T13:11:45.664\t-
-    stop\t1\t704800000\t9\t1999-04-01T13:11:45.664\t-
-
-    """
-  with_tool(() => {
-    expect run_command("{command} --max-gap 604800", input) == CommandResult { stdout }
-  })
-}
-
-test "a log may cross a fictitious day, and be restated on another clock" with scenarios {
-  command = "--clock 'epoch=1899-12-31 rate=1/86400 wrap=256 fictitious=1900-02-29'"
-    + " --to 'epoch=1970-01-01 rate=1 wrap=none' --years 1900..1903 --log --max-gap 86400"
-  input = "59\tbefore\t1900-01-01..\n60\tleap\t..1900-02-29\n61\tafter\n"
-  stdout = """
-    entry\tcandidates\tcount\twraps\ttime\tto_count\tto_wraps\tnotes
-    before\t1\t59\t0\t1900-02-28T00:00:00\t-2203977600\t0\t-
-    leap\t1\t60\t0\t1900-02-29T00:00:00\t-\t-\tfictitious day; the other clock has no such day
-    after\t1\t61\t0\t1900-03-01T00:00:00\t-2203891200\t0\t-
-
-    """
-  with_tool(() => {
-    expect run_command(command, input) == CommandResult { stdout }
-  })
-}
-
-test "the entries around two refused lines may be three gaps apart" with scenarios {
-  input = "1010\tfirst\n10?0\ttorn\n5\tmisdated\t1999-02-30\n16\tlast\t1999-12-12\n"
-  stdout = """
-    {log_header}first\t1\t1010\t0\t1999-05-16T00:00:00\t-
-    last\t1\t16\t1\t1999-12-12T00:00:00\t-
-
-    """
-  stderr = """
-    epochs: line 2: '10?0' isn't a whole number
-    epochs: line 3: the day 1999-02-30 never existed, and isn't listed as fictitious
-
-    """
-  with_tool(() => {
-    expect run_command("{gps_log} --max-gap 6048000", input)
-      == CommandResult { exit_code: 1, stdout, stderr }
-    expect run_command("{gps_log} --max-gap 6047999", input).exit_code == 3
-  })
-}
-
-test "the last entry settles billions of candidates for those before it" with scenarios {
-  command = "--clock 'epoch=1971-01-01 rate=3000000 wrap=2^16' --years 1971..2070 --log"
-  log = "60000\n0x10\n50000\tshutter\t2020-06-01T12:00:00..2020-06-01T12:00:00"
-  note = "time rounded down by"
-  one_reading = """
-    {log_header}1\t1\t60000\t71387182616\t2020-06-01T11:59:59.994058666\t{note} 2/3 ns
-    2\t1\t0x10\t71387182617\t2020-06-01T11:59:59.995909333\t{note} 1/3 ns
-    shutter\t1\t50000\t71387182617\t2020-06-01T12:00:00.012570666\t{note} 2/3 ns
-
-    """
-  two_readings = """
-    {log_header}1\t2\t60000\t71387182616\t2020-06-01T11:59:59.994058666\t{note} 2/3 ns
-    1\t2\t60000\t71387182617\t2020-06-01T12:00:00.015904\t-
-    2\t2\t0x10\t71387182617\t2020-06-01T11:59:59.995909333\t{note} 1/3 ns
-    2\t2\t0x10\t71387182618\t2020-06-01T12:00:00.017754666\t{note} 2/3 ns
-    shutter\t2\t50000\t71387182617\t2020-06-01T12:00:00.012570666\t{note} 2/3 ns
-    shutter\t2\t50000\t71387182618\t2020-06-01T12:00:00.034416\t-
-
-    """
-  with_tool(() => {
-    expect run_command("{command} --max-gap 1/50", input: "{log}.030\n")
-      == CommandResult { stdout: one_reading }
-    expect run_command("{command} --max-gap 1/50", input: "{log}.03\n")
-      == CommandResult { stdout: two_readings }
-  })
-}
-
-test "a gap needs a log, and is written as a rate is" with scenarios {
-  seconds = each("0", "-1", "1.5", "1/0", "1m", "")
-  with_tool(() => {
-    expect run_command("{gps_weeks} --years 1980..2030 --max-gap 60 100")
-      == refusal("--max-gap needs --log")
-    expect run_command("{gps_log} --max-gap '{seconds}'")
-      == refusal("--max-gap: '{seconds}' isn't a positive whole number or a fraction like 1/50")
-    expect run_command("{gps_log} --max-gap 0x10/2^3") == CommandResult { stdout: log_header }
-  })
-}
-
-const sixty_hertz = "--clock 'epoch=1971-01-01 rate=60 wrap=2^32'"
+// ---- Rounding to --places ----
 
 test "with 0 places, a time is shown to the nearest second" with scenarios {
   stdout = """
@@ -264,6 +159,18 @@ test "an NTP stamp comes out as the millisecond that it was made at" with scenar
   })
 }
 
+test "nine places are rounded to the nearest, and keep their zeros" with scenarios {
+  stdout = """
+    {header}1\t0\t1971-01-01T00:00:00.016666667\ttime rounded up by 1/3 ns
+    2\t0\t1971-01-01T00:00:00.033333333\ttime rounded down by 1/3 ns
+    60\t0\t1971-01-01T00:00:01.000000000\t-
+
+    """
+  with_tool(() => {
+    expect run_command("{sixty_hertz} --years 1971 --places 9 1 2 60") == CommandResult { stdout }
+  })
+}
+
 test "a tie goes to the later time, even before the epoch" with scenarios {
   command = "--clock 'epoch=1970-01-01 rate=1000 wrap=none' --years 1969..1970 --places 2"
   stdout = """
@@ -277,30 +184,6 @@ test "a tie goes to the later time, even before the epoch" with scenarios {
   with_tool(() => {
     expect run_command(command, input: "1000\n1005\n1004\n3599995\n-1015\n")
       == CommandResult { stdout }
-  })
-}
-
-test "rounding carries into the date, but not into to_count" with scenarios {
-  command = "--clock 'epoch=1998-01-01 rate=1000 wrap=none'"
-    + " --to 'epoch=1970-01-01 rate=1 wrap=2^32' --years 1998 --places 0 6393599700"
-  notes = "time rounded up by 300000000 ns; to_count rounded down by 7/10 tick"
-  stdout = """
-    count\twraps\ttime\tto_count\tto_wraps\tnotes
-    6393599700\t0\t1998-03-16T00:00:00\t890006399\t0\t{notes}
-
-    """
-  with_tool(() => { expect run_command(command) == CommandResult { stdout } })
-}
-
-test "nine places are rounded to the nearest, and keep their zeros" with scenarios {
-  stdout = """
-    {header}1\t0\t1971-01-01T00:00:00.016666667\ttime rounded up by 1/3 ns
-    2\t0\t1971-01-01T00:00:00.033333333\ttime rounded down by 1/3 ns
-    60\t0\t1971-01-01T00:00:01.000000000\t-
-
-    """
-  with_tool(() => {
-    expect run_command("{sixty_hertz} --years 1971 --places 9 1 2 60") == CommandResult { stdout }
   })
 }
 
@@ -332,62 +215,18 @@ test "candidates that round to the same time are all listed" with scenarios {
   })
 }
 
-test "the places are one digit, and are given once" with scenarios {
-  places = each("10", "-1", "ms", "x", "03", "+3", "0x3", " 3", "")
-  with_tool(() => {
-    expect run_command("{sixty_hertz} --years 1971 --places '{places}' 1")
-      == refusal("--places: '{places}' isn't one digit, from 0 to 9")
-    expect run_command("{sixty_hertz} --years 1971 --places 3 --places 3 1")
-      == refusal("--places was given twice (see --help)")
-  })
-}
+// ---- Rounding at midnight ----
 
-test "a time that was shown keeps its candidate when it's given back as a LAST" with scenarios {
-  input = "65536\ta\t..1973-04-08T12:24:40.533333333\n"
+test "rounding carries into the date, but not into to_count" with scenarios {
+  command = "--clock 'epoch=1998-01-01 rate=1000 wrap=none'"
+    + " --to 'epoch=1970-01-01 rate=1 wrap=2^32' --years 1998 --places 0 6393599700"
+  notes = "time rounded up by 300000000 ns; to_count rounded down by 7/10 tick"
   stdout = """
-    {log_header}a\t2\t65536\t0\t1971-01-01T00:18:12.266666666\ttime rounded down by 2/3 ns
-    a\t2\t65536\t1\t1973-04-08T12:24:40.533333333\ttime rounded down by 1/3 ns
+    count\twraps\ttime\tto_count\tto_wraps\tnotes
+    6393599700\t0\t1998-03-16T00:00:00\t890006399\t0\t{notes}
 
     """
-  with_tool(() => {
-    expect run_command("{sixty_hertz} --years 1971..1974 --log", input) == CommandResult { stdout }
-  })
-}
-
-test "a known second includes all of that second" with scenarios {
-  command = "--clock 'epoch=1998-01-01 rate=1000 wrap=2^32' --years 1998..2001 --log"
-  input = "4294000000\tdisk full\n100000000\tmemo\t1999-03-25T13:11:45\n"
-  stdout = """
-    {log_header}disk full\t1\t4294000000\t8\t1999-03-24T09:08:58.368\t-
-    memo\t1\t100000000\t9\t1999-03-25T13:11:45.664\t-
-
-    """
-  with_tool(() => {
-    expect run_command("{command} --max-gap 604800", input) == CommandResult { stdout }
-  })
-}
-
-test "a LAST includes its last written digit, and is reversed only beyond that" with scenarios {
-  command = "--clock 'epoch=1970-01-01 rate=100 wrap=5' --years 1970 --log --max-gap 10"
-  input = """
-    0\ta\t1970-01-01T00:00:01.5
-    0\tb\t1970-01-01T00:00:02.50
-    0\tc\t1970-01-01T00:00:03.9..1970-01-01T00:00:03
-    0\td\t1970-01-01T00:00:05..1970-01-01T00:00:04
-
-    """
-  stdout = """
-    {log_header}a\t2\t0\t30\t1970-01-01T00:00:01.5\t-
-    a\t2\t0\t31\t1970-01-01T00:00:01.55\t-
-    b\t1\t0\t50\t1970-01-01T00:00:02.5\t-
-    c\t2\t0\t78\t1970-01-01T00:00:03.9\t-
-    c\t2\t0\t79\t1970-01-01T00:00:03.95\t-
-
-    """
-  stderr = "epochs: line 4: 1970-01-01T00:00:05 is after 1970-01-01T00:00:04\n"
-  with_tool(() => {
-    expect run_command(command, input) == CommandResult { exit_code: 1, stdout, stderr }
-  })
+  with_tool(() => { expect run_command(command) == CommandResult { stdout } })
 }
 
 test "a time isn't rounded onto or out of a fictitious day, or out of the years" with scenarios {
@@ -434,7 +273,182 @@ test "a tie on the eve of a fictitious day is rounded down, in a log too" with s
   })
 }
 
-const name_has_cr = "the name has a CR in it, and lines must end with LF or CR LF"
+// ---- A log's order and gaps ----
+
+test "a log's order rules out some candidates, and the rest are all listed" with scenarios {
+  stdout = """
+    {log_header}survey A\t2\t1000\t0\t1999-03-07T00:00:00\t-
+    survey A\t2\t1000\t1\t2018-10-21T00:00:00\t-
+    3\t2\t20\t1\t2000-01-09T00:00:00\t-
+    3\t2\t20\t2\t2019-08-25T00:00:00\t-
+    4\t2\t20\t1\t2000-01-09T00:00:00\t-
+    4\t2\t20\t2\t2019-08-25T00:00:00\t-
+    survey B\t2\t300\t1\t2005-05-22T00:00:00\t-
+    survey B\t2\t300\t2\t2025-01-05T00:00:00\t-
+
+    """
+  with_tool(() => {
+    expect run_command(gps_log, input: "1000\tsurvey A\n\n20\n20\t\t\n300\t survey B \n")
+      == CommandResult { stdout }
+  })
+}
+
+test "one known month and a gap settle a whole log" with scenarios {
+  command = "--clock 'epoch=1998-01-01 rate=1000 wrap=2^32' --years 1998..2001 --log"
+  input = """
+    4000000000\tstart
+    4294000000\tdisk full
+    100000000\tmemo\t1999-03-01..1999-03-31
+    704800000\tstop
+
+    """
+  stdout = """
+    {log_header}start\t1\t4000000000\t8\t1999-03-20T23:28:58.368\t-
+    disk full\t1\t4294000000\t8\t1999-03-24T09:08:58.368\t-
+    memo\t1\t100000000\t9\t1999-03-25T13:11:45.664\t-
+    stop\t1\t704800000\t9\t1999-04-01T13:11:45.664\t-
+
+    """
+  with_tool(() => {
+    expect run_command("{command} --max-gap 604800", input) == CommandResult { stdout }
+  })
+}
+
+test "the last entry settles billions of candidates for those before it" with scenarios {
+  command = "--clock 'epoch=1971-01-01 rate=3000000 wrap=2^16' --years 1971..2070 --log"
+  log = "60000\n0x10\n50000\tshutter\t2020-06-01T12:00:00..2020-06-01T12:00:00"
+  note = "time rounded down by"
+  one_reading = """
+    {log_header}1\t1\t60000\t71387182616\t2020-06-01T11:59:59.994058666\t{note} 2/3 ns
+    2\t1\t0x10\t71387182617\t2020-06-01T11:59:59.995909333\t{note} 1/3 ns
+    shutter\t1\t50000\t71387182617\t2020-06-01T12:00:00.012570666\t{note} 2/3 ns
+
+    """
+  two_readings = """
+    {log_header}1\t2\t60000\t71387182616\t2020-06-01T11:59:59.994058666\t{note} 2/3 ns
+    1\t2\t60000\t71387182617\t2020-06-01T12:00:00.015904\t-
+    2\t2\t0x10\t71387182617\t2020-06-01T11:59:59.995909333\t{note} 1/3 ns
+    2\t2\t0x10\t71387182618\t2020-06-01T12:00:00.017754666\t{note} 2/3 ns
+    shutter\t2\t50000\t71387182617\t2020-06-01T12:00:00.012570666\t{note} 2/3 ns
+    shutter\t2\t50000\t71387182618\t2020-06-01T12:00:00.034416\t-
+
+    """
+  with_tool(() => {
+    expect run_command("{command} --max-gap 1/50", input: "{log}.030\n")
+      == CommandResult { stdout: one_reading }
+    expect run_command("{command} --max-gap 1/50", input: "{log}.03\n")
+      == CommandResult { stdout: two_readings }
+  })
+}
+
+test "a log may cross a fictitious day, and be restated on another clock" with scenarios {
+  command = "--clock 'epoch=1899-12-31 rate=1/86400 wrap=256 fictitious=1900-02-29'"
+    + " --to 'epoch=1970-01-01 rate=1 wrap=none' --years 1900..1903 --log --max-gap 86400"
+  input = "59\tbefore\t1900-01-01..\n60\tleap\t..1900-02-29\n61\tafter\n"
+  stdout = """
+    entry\tcandidates\tcount\twraps\ttime\tto_count\tto_wraps\tnotes
+    before\t1\t59\t0\t1900-02-28T00:00:00\t-2203977600\t0\t-
+    leap\t1\t60\t0\t1900-02-29T00:00:00\t-\t-\tfictitious day; the other clock has no such day
+    after\t1\t61\t0\t1900-03-01T00:00:00\t-2203891200\t0\t-
+
+    """
+  with_tool(() => {
+    expect run_command(command, input) == CommandResult { stdout }
+  })
+}
+
+test "a log with nothing to list still has its header" with scenarios {
+  with_tool(() => {
+    expect run_command(gps_log, input: each("", "\n \t\n")) == CommandResult { stdout: log_header }
+    stderr = "epochs: line 1: 'x' isn't a whole number\n"
+    expect run_command(gps_log, input: "x\n")
+      == CommandResult { exit_code: 1, stdout: log_header, stderr }
+  })
+}
+
+test "a log with no reading lists nothing, and every refused line is reported" with scenarios {
+  stderr = """
+    epochs: line 2: 'x' isn't a whole number
+    epochs: line 7: there are more than three fields
+    epochs: line 5: no reading fits the log up to here
+
+    """
+  with_tool(() => {
+    input = "100\ta\t2001-07-22\nx\tb\n\n50\tc\n40\td\n30\te\n1\t\t\t\n"
+    expect run_command(gps_log, input) == CommandResult { exit_code: 3, stdout: log_header, stderr }
+  })
+}
+
+// ---- A log's KNOWNs ----
+
+test "a known second includes all of that second" with scenarios {
+  command = "--clock 'epoch=1998-01-01 rate=1000 wrap=2^32' --years 1998..2001 --log"
+  input = "4294000000\tdisk full\n100000000\tmemo\t1999-03-25T13:11:45\n"
+  stdout = """
+    {log_header}disk full\t1\t4294000000\t8\t1999-03-24T09:08:58.368\t-
+    memo\t1\t100000000\t9\t1999-03-25T13:11:45.664\t-
+
+    """
+  with_tool(() => {
+    expect run_command("{command} --max-gap 604800", input) == CommandResult { stdout }
+  })
+}
+
+test "a LAST includes its last written digit, and is reversed only beyond that" with scenarios {
+  command = "--clock 'epoch=1970-01-01 rate=100 wrap=5' --years 1970 --log --max-gap 10"
+  input = """
+    0\ta\t1970-01-01T00:00:01.5
+    0\tb\t1970-01-01T00:00:02.50
+    0\tc\t1970-01-01T00:00:03.9..1970-01-01T00:00:03
+    0\td\t1970-01-01T00:00:05..1970-01-01T00:00:04
+
+    """
+  stdout = """
+    {log_header}a\t2\t0\t30\t1970-01-01T00:00:01.5\t-
+    a\t2\t0\t31\t1970-01-01T00:00:01.55\t-
+    b\t1\t0\t50\t1970-01-01T00:00:02.5\t-
+    c\t2\t0\t78\t1970-01-01T00:00:03.9\t-
+    c\t2\t0\t79\t1970-01-01T00:00:03.95\t-
+
+    """
+  stderr = "epochs: line 4: 1970-01-01T00:00:05 is after 1970-01-01T00:00:04\n"
+  with_tool(() => {
+    expect run_command(command, input) == CommandResult { exit_code: 1, stdout, stderr }
+  })
+}
+
+test "a time that was shown keeps its candidate when it's given back as a LAST" with scenarios {
+  input = "65536\ta\t..1973-04-08T12:24:40.533333333\n"
+  stdout = """
+    {log_header}a\t2\t65536\t0\t1971-01-01T00:18:12.266666666\ttime rounded down by 2/3 ns
+    a\t2\t65536\t1\t1973-04-08T12:24:40.533333333\ttime rounded down by 1/3 ns
+
+    """
+  with_tool(() => {
+    expect run_command("{sixty_hertz} --years 1971..1974 --log", input) == CommandResult { stdout }
+  })
+}
+
+// ---- A log's refused lines ----
+
+test "the entries around two refused lines may be three gaps apart" with scenarios {
+  input = "1010\tfirst\n10?0\ttorn\n5\tmisdated\t1999-02-30\n16\tlast\t1999-12-12\n"
+  stdout = """
+    {log_header}first\t1\t1010\t0\t1999-05-16T00:00:00\t-
+    last\t1\t16\t1\t1999-12-12T00:00:00\t-
+
+    """
+  stderr = """
+    epochs: line 2: '10?0' isn't a whole number
+    epochs: line 3: the day 1999-02-30 never existed, and isn't listed as fictitious
+
+    """
+  with_tool(() => {
+    expect run_command("{gps_log} --max-gap 6048000", input)
+      == CommandResult { exit_code: 1, stdout, stderr }
+    expect run_command("{gps_log} --max-gap 6047999", input).exit_code == 3
+  })
+}
 
 test "entries that end with a lone CR don't vanish into a name" with scenarios {
   stderr = "epochs: line 1: {name_has_cr}\n"
