@@ -5,6 +5,9 @@ import ./clocks { LegacyClock }
 import ./dates { Date }
 import ./exact { Fraction }
 
+pub const unix = "epoch=1970-01-01 rate=1 wrap=none"
+pub const unix_32_bit = "epoch=1970-01-01 rate=1 wrap=2^32"
+
 pub fn whole(n: Int) -> Integer { Integer.from_int(n) }
 
 pub fn date(year: Int, month: Int, day: Int) -> Date { Date { year: whole(year), month, day } }

@@ -4,34 +4,41 @@ fn gps_weeks() -> LegacyClock {
   notation.read_clock("epoch=1980-01-06 rate=1/604800 wrap=1024")
 }
 
-fn refusal(line: [u8]) -> Text {
-  _ = read_fields(line, gps_weeks()) catch e { return e.message }
-  ""
-}
+fn fields_of(line: [u8]) -> Fields { read_fields(line, gps_weeks()) }
 
 test "the last two fields may be empty or absent" {
-  expect read_fields(each("0x10", " 0x10\t", "0x10 \t \t ", "0x10\t\t\r"), gps_weeks())
+  expect fields_of(each("0x10", " 0x10\t", "0x10 \t \t ", "0x10\t\t\r"))
     == Fields { label: "0x10", count: whole(16), name: [], known: Period {} }
 }
 
 test "spaces around a field are ignored, and the rest of a name is kept byte for byte" {
   name: List<u8> = [0xa0, ' ', 0, 0xff, 0x0c]
-  fields = read_fields(concat(["5\t  ", name, " \t 1999-03-01.. "]), gps_weeks())
+  fields = fields_of(concat(["5\t  ", name, " \t 1999-03-01.. "]))
   expect fields.name == name
   expect fields.known == notation.read_period("1999-03-01..", gps_weeks().calendar)
 }
 
 test "a line is refused for its count, its fields or its known dates" {
-  expect refusal("\t5") == "'' isn't a whole number"
-  expect refusal("1024\ta") == "1024 doesn't fit a counter that wraps at 1024"
-  expect refusal(each("5\t\t\t", "5\ta\t1999-03-01\tb")) == "there are more than three fields"
-  expect refusal("5\t\t1999-03-02..1999-03-01") == "1999-03-02 is after 1999-03-01"
+  expect fields_of("\t5") fails Mistake { message: "'' isn't a whole number" }
+  expect fields_of("1024\ta") fails Mistake {
+    message: "1024 doesn't fit a counter that wraps at 1024",
+  }
+
+  expect fields_of(each("5\t\t\t", "5\ta\t1999-03-01\tb")) fails Mistake {
+    message: "there are more than three fields",
+  }
+
+  expect fields_of("5\t\t1999-03-02..1999-03-01") fails Mistake {
+    message: "1999-03-02 is after 1999-03-01",
+  }
 }
 
 test "a CR anywhere in a name is blamed on the line's ending, whatever else is wrong" {
   name = each("\r", "\ra", "a\r", " a\r ", "a\rb")
-  expect refusal("{each("5", "5\r6")}\t{name}{each("", "\t", "\t1999-03-01", "\tb\r7\tc")}")
-    == "the name has a CR in it, and lines must end with LF or CR LF"
+  line = "{each("5", "5\r6")}\t{name}{each("", "\t", "\t1999-03-01", "\tb\r7\tc")}"
+  expect fields_of(line) fails Mistake {
+    message: "the name has a CR in it, and lines must end with LF or CR LF",
+  }
 }
 
 fn any_entry() -> Text {
@@ -64,5 +71,5 @@ test "a refused line takes a place among the entries, and a blank one doesn't" {
 test "a damaged line is read or refused, without a panic" (position: u8, damage: List<u8>) {
   good = "-0x10\tname\t-4713-11-24T12:00:00.5..1999-03-01".bytes
   at = Int(position) % good.size
-  _ = refusal(concat([good[..at], damage, good[at + 1..]]))
+  _ = fields_of(concat([good[..at], damage, good[at + 1..]])) catch _ { return }
 }

@@ -11,7 +11,7 @@ const name_has_cr = "the name has a CR in it, and lines must end with LF or CR L
 
 fn with_tool(scene: fn()) { scenarios.run(main, autostart: false, scene) }
 
-fn refusal(message: Str) -> CommandResult {
+fn option_mistake(message: Str) -> CommandResult {
   CommandResult { exit_code: 2, stderr: "epochs: {message}\n" }
 }
 
@@ -27,10 +27,12 @@ test "asking for the help succeeds" with scenarios {
 
 test "a mistake in an option stops the command before it prints" with scenarios {
   with_tool(() => {
-    expect run_command("--clock rate=1 --years 1980 0") == refusal("--clock: epoch= is needed")
-    expect run_command("{gps_weeks} --years 1990..1980 0") == refusal("--years: 1990 is after 1980")
+    expect run_command("--clock rate=1 --years 1980 0")
+      == option_mistake("--clock: epoch= is needed")
+    expect run_command("{gps_weeks} --years 1990..1980 0")
+      == option_mistake("--years: 1990 is after 1980")
     expect run_command("{gps_weeks} --years 1980 --to rate=1 0")
-      == refusal("--to: epoch= is needed")
+      == option_mistake("--to: epoch= is needed")
     expect run_command("{gps_weeks} 0").exit_code == 2
     expect run_command("{gps_weeks} --years 1980 --years 1999 0").exit_code == 2
   })
@@ -40,16 +42,16 @@ test "the places are one digit, and are given once" with scenarios {
   places = each("10", "-1", "ms", "x", "03", "+3", "0x3", " 3", "")
   with_tool(() => {
     expect run_command("{sixty_hertz} --years 1971 --places '{places}' 1")
-      == refusal("--places: '{places}' isn't one digit, from 0 to 9")
+      == option_mistake("--places: '{places}' isn't one digit, from 0 to 9")
     expect run_command("{sixty_hertz} --years 1971 --places 3 --places 3 1")
-      == refusal("--places was given twice (see --help)")
+      == option_mistake("--places was given twice (see --help)")
   })
 }
 
 test "a log can't be given as arguments" with scenarios {
   with_tool(() => {
     expect run_command("{gps_log} 100")
-      == refusal("--log reads standard input, so it takes no COUNT")
+      == option_mistake("--log reads standard input, so it takes no COUNT")
   })
 }
 
@@ -57,9 +59,10 @@ test "a gap needs a log, and is written as a rate is" with scenarios {
   seconds = each("0", "-1", "1.5", "1/0", "1m", "")
   with_tool(() => {
     expect run_command("{gps_weeks} --years 1980..2030 --max-gap 60 100")
-      == refusal("--max-gap needs --log")
-    expect run_command("{gps_log} --max-gap '{seconds}'")
-      == refusal("--max-gap: '{seconds}' isn't a positive whole number or a fraction like 1/50")
+      == option_mistake("--max-gap needs --log")
+    expect run_command("{gps_log} --max-gap '{seconds}'") == option_mistake(
+      "--max-gap: '{seconds}' isn't a positive whole number or a fraction like 1/50"
+    )
     expect run_command("{gps_log} --max-gap 0x10/2^3") == CommandResult { stdout: log_header }
   })
 }
@@ -68,7 +71,7 @@ test "--log may be repeated, but a gap may not" with scenarios {
   with_tool(() => {
     expect run_command("{gps_log} --log") == CommandResult { stdout: log_header }
     expect run_command("{gps_log} --max-gap 1 --max-gap 2")
-      == refusal("--max-gap was given twice (see --help)")
+      == option_mistake("--max-gap was given twice (see --help)")
   })
 }
 

@@ -1,11 +1,9 @@
-import ./helpers { clock, date, fraction, whole }
+import ./helpers { clock, date, fraction, unix, whole }
 
-const unix = "epoch=1970-01-01 rate=1 wrap=none"
+// Reads a period for a clock that counts February 29, 1900.
+fn period(text: Str) -> Period { read_period(text, Calendar([date(1900, 2, 29)])) }
 
-fn clock_mistake(description: Str) -> Text {
-  _ = read_clock(description) catch e { return e.message }
-  "accepted"
-}
+// ---- Clocks ----
 
 test "a description's fields may be in any order" {
   expect read_clock(" wrap=2^16  fictitious=2100-02-29,1900-02-29 rate=1/86400 epoch=1899-12-31")
@@ -16,7 +14,7 @@ test "an epoch may be ancient, fictitious or partway through a second" {
   expect read_instant("-4713-11-24T12:00:00")
     == Instant { date: date(-4713, 11, 24), seconds: fraction(43_200, 1) }
   expect read_instant("2000-01-01T11:58:55.816")?.seconds == fraction(43_135_816, 1000)
-  expect clock_mistake("epoch=1900-01-00 rate=1 wrap=none fictitious=1900-01-00") == "accepted"
+  expect read_clock("epoch=1900-01-00 rate=1 wrap=none fictitious=1900-01-00") succeeds
 }
 
 test "malformed epochs and rates are refused" {
@@ -28,21 +26,63 @@ test "malformed epochs and rates are refused" {
 }
 
 test "each mistake in a description is named" {
-  expect clock_mistake("rate=1 wrap=none") == "epoch= is needed"
-  expect clock_mistake("epoch=1970-01-01 wrap=none") == "rate= is needed, in ticks per second"
-  expect clock_mistake("epoch=1970-01-01 rate=1") == "wrap= is needed, even if it's wrap=none"
-  expect clock_mistake("epoch=1970-01-01 rate=1 wrap=0")
-    == "wrap=0 isn't a positive whole number or none"
-  expect clock_mistake("epoch=1900-02-29 rate=1 wrap=none")
-    == "the epoch's day 1900-02-29 never existed, and isn't listed as fictitious"
-  expect clock_mistake("{unix} rate=2") == "rate= is given twice"
-  expect clock_mistake("{unix} zone=UTC") == "'zone' isn't epoch, rate, wrap or fictitious"
-  expect clock_mistake("{unix} signed") == "'signed' isn't written as NAME=VALUE"
-  expect clock_mistake("{unix} fictitious=2000-02-29")
-    == "2000-02-29 is a real day, so it can't be fictitious"
-  expect clock_mistake("{unix} fictitious=1900-02-29,")
-    == "fictitious day '' isn't written like 1900-02-29"
+  expect read_clock("rate=1 wrap=none") fails Mistake { message: "epoch= is needed" }
+  expect read_clock("epoch=1970-01-01 wrap=none") fails Mistake {
+    message: "rate= is needed, in ticks per second",
+  }
+
+  expect read_clock("epoch=1970-01-01 rate=1") fails Mistake {
+    message: "wrap= is needed, even if it's wrap=none",
+  }
+
+  expect read_clock("epoch=1970-01-01 rate=1 wrap=0") fails Mistake {
+    message: "wrap=0 isn't a positive whole number or none",
+  }
+
+  expect read_clock("epoch=1900-02-29 rate=1 wrap=none") fails Mistake {
+    message: "the epoch's day 1900-02-29 never existed, and isn't listed as fictitious",
+  }
+
+  expect read_clock("{unix} rate=2") fails Mistake { message: "rate= is given twice" }
+  expect read_clock("{unix} zone=UTC") fails Mistake {
+    message: "'zone' isn't epoch, rate, wrap or fictitious",
+  }
+
+  expect read_clock("{unix} signed") fails Mistake {
+    message: "'signed' isn't written as NAME=VALUE",
+  }
+
+  expect read_clock("{unix} fictitious=2000-02-29") fails Mistake {
+    message: "2000-02-29 is a real day, so it can't be fictitious",
+  }
+
+  expect read_clock("{unix} fictitious=1900-02-29,") fails Mistake {
+    message: "fictitious day '' isn't written like 1900-02-29",
+  }
 }
+
+test "a whole clock reads back from its description" (
+  epoch: Date,
+  rate: Rate,
+  wrap: Positive?,
+  days: List<Date>,
+) {
+  fictitious = ([epoch] + days).filter(day => not day.is_real())
+  listed = fictitious.map(day => "{day}").join(",")
+  description = "epoch={epoch} rate={rate.ticks}/{rate.seconds}"
+    + " wrap={wrap.map(limit => "{limit}") else "none"}"
+    + if fictitious.is_empty() { "" } else { " fictitious={listed}" }
+  expect read_clock(description)
+    == LegacyClock { calendar: Calendar(fictitious), epoch: clocks.midnight(epoch), rate, wrap }
+}
+
+test "a damaged description is read or refused, without a panic" (position: u8, damage: Text) {
+  good = "epoch=-4713-11-24T12:00:00.5 rate=0x10/3 wrap=2^32 fictitious=1900-02-29,2100-02-29"
+  at = Int(position) % good.size
+  _ = read_clock("{good[..at]}{damage}{good[at + 1..]}") catch _ { return }
+}
+
+// ---- Years, counts and dates ----
 
 test "years are a range or a single year" {
   expect read_years("-44..14") == Years { first: whole(-44), last: whole(14) }
@@ -63,8 +103,9 @@ test "a count is decimal, hexadecimal, octal or a power" {
 test "a power that's too large to work out is refused for that reason" {
   expect read_count("1^9999", read_clock(unix)) == whole(1)
   power = each("2^10000", "2^99999999999999999999")
-  expect clock_mistake("epoch=1970-01-01 rate=1 wrap={power}")
-    == "{power} has an exponent above 9999, so write the number in full"
+  expect read_clock("epoch=1970-01-01 rate=1 wrap={power}") fails Mistake {
+    message: "{power} has an exponent above 9999, so write the number in full",
+  }
 }
 
 test "a power with a malformed base isn't blamed on its exponent" {
@@ -100,34 +141,10 @@ test "one wrong digit anywhere in a long count is noticed" {
   ) fails Mistake { .. }
 }
 
-test "a whole clock reads back from its description" (
-  epoch: Date,
-  rate: Rate,
-  wrap: Positive?,
-  days: List<Date>,
-) {
-  fictitious = ([epoch] + days).filter(day => not day.is_real())
-  listed = fictitious.map(day => "{day}").join(",")
-  description = "epoch={epoch} rate={rate.ticks}/{rate.seconds}"
-    + " wrap={wrap.map(limit => "{limit}") else "none"}"
-    + if fictitious.is_empty() { "" } else { " fictitious={listed}" }
-  expect read_clock(description)
-    == LegacyClock { calendar: Calendar(fictitious), epoch: clocks.midnight(epoch), rate, wrap }
-}
-
-test "a damaged description is read or refused, without a panic" (position: u8, damage: Text) {
-  good = "epoch=-4713-11-24T12:00:00.5 rate=0x10/3 wrap=2^32 fictitious=1900-02-29,2100-02-29"
-  at = Int(position) % good.size
-  _ = clock_mistake("{good[..at]}{damage}{good[at + 1..]}")
-}
-
-fn period_mistake(text: Str) -> Text {
-  _ = read_period(text, Calendar([read_fictitious_day("1900-02-29")])) catch e { return e.message }
-  ""
-}
+// ---- Periods ----
 
 test "a period that's malformed is refused" {
-  expect period_mistake("..") == "'..' has no date"
+  expect period("..") fails Mistake { message: "'..' has no date" }
   (text, end) = each(
     ("1999", "1999"),
     ("1999-01-01..2000", "2000"),
@@ -136,20 +153,24 @@ test "a period that's malformed is refused" {
     ("..1999-01-01..", "1999-01-01.."),
     ("1999-01-01T24:00:00..", "1999-01-01T24:00:00"),
   )
-  expect period_mistake(text) == "'{end}' isn't written like 1970-01-01 or 1970-01-01T12:30:00.5"
+  expect period(text) fails Mistake {
+    message: "'{end}' isn't written like 1970-01-01 or 1970-01-01T12:30:00.5",
+  }
 }
 
 test "a period's ends have to be days that the clock counts" {
-  expect period_mistake("1900-02-29") == ""
-  expect period_mistake(each("1900-02-30", "1900-02-30..", "1900-01-01..1900-02-30T01:00:00"))
-    == "the day 1900-02-30 never existed, and isn't listed as fictitious"
+  expect period("1900-02-29") succeeds
+  text = each("1900-02-30", "1900-02-30..", "1900-01-01..1900-02-30T01:00:00")
+  expect period(text) fails Mistake {
+    message: "the day 1900-02-30 never existed, and isn't listed as fictitious",
+  }
 }
 
 test "a period is reversed only if it begins after all of its last end" {
-  expect period_mistake("1900-02-28T23:59:59.9..1900-02-28") == ""
-  expect period_mistake("1900-02-28T01:00:00.50..1900-02-28T01:00:00.5") == ""
-  expect period_mistake("1900-02-28T00:00:00.0000000001..1900-02-28T00:00:00") == ""
-  expect period_mistake("1900-02-28T23:59:59.99..1900-02-28T23:59:59.9") == ""
+  expect period("1900-02-28T23:59:59.9..1900-02-28") succeeds
+  expect period("1900-02-28T01:00:00.50..1900-02-28T01:00:00.5") succeeds
+  expect period("1900-02-28T00:00:00.0000000001..1900-02-28T00:00:00") succeeds
+  expect period("1900-02-28T23:59:59.99..1900-02-28T23:59:59.9") succeeds
   (first, last) = each(
     ("1900-02-29", "1900-02-28"),
     ("1900-03-01", "1900-02-29T23:59:59"),
@@ -157,5 +178,5 @@ test "a period is reversed only if it begins after all of its last end" {
     ("1900-02-28T00:00:00.0000000001", "1900-02-28T00:00:00.0000000000"),
     ("-0001-01-01", "-0002-01-01"),
   )
-  expect period_mistake("{first}..{last}") == "{first} is after {last}"
+  expect period("{first}..{last}") fails Mistake { message: "{first} is after {last}" }
 }

@@ -1,4 +1,13 @@
+import ./helpers { unix_32_bit }
 import ./notation
+
+const spreadsheet = "epoch=1899-12-31 rate=1/86400 wrap=none fictitious=1900-02-29"
+const tenths = "epoch=1900-03-01 rate=10 wrap=none fictitious=1900-02-29,1900-02-30"
+const rounded_up = "time rounded up by 300000000 ns"
+const rounded_down = "time rounded down by 700000000 ns"
+
+type RatePart = Int where it > 0
+data Full {}
 
 fn lines(clock: Str, years: Str, count: Str, to: Str? = none, places: Places? = none) -> Text {
   search = Search(notation.read_clock(clock), notation.read_years(years))
@@ -8,6 +17,8 @@ fn lines(clock: Str, years: Str, count: Str, to: Str? = none, places: Places? = 
   output.utf8_lossy()
 }
 
+// ---- Lines and their flags ----
+
 test "only a day that never existed is flagged" {
   hours = "epoch=1900-02-28 rate=1/3600 wrap=none fictitious=1900-02-29"
   expect lines(hours, "1900", "23") == "23\t0\t1900-02-28T23:00:00\t-\n"
@@ -16,36 +27,48 @@ test "only a day that never existed is flagged" {
   expect lines(hours, "1900", "48") == "48\t0\t1900-03-01T00:00:00\t-\n"
 }
 
-test "a time has only the decimal places that it needs" {
-  expect lines("epoch=1970-01-01 rate=100 wrap=none", "1970", "1050")
-    == "1050\t0\t1970-01-01T00:00:10.5\t-\n"
-}
-
-test "rounding is disclosed, and never carries a time into the next year" {
-  expect lines("epoch=1970-01-01 rate=60 wrap=none", "1970", "1")
-    == "1\t0\t1970-01-01T00:00:00.016666666\ttime rounded down by 2/3 ns\n"
-  expect lines("epoch=1970-01-01 rate=10^12 wrap=none", "1969", "-1")
-    == "-1\t0\t1969-12-31T23:59:59.999999999\tbefore the epoch; time rounded down by 999/1000 ns\n"
+test "a line may have every note at once, in a fixed order" {
+  thirds = "epoch=1900-03-01 rate=3 wrap=none fictitious=1900-02-29"
+  notes = "fictitious day; before the epoch; time rounded down by 2/3 ns"
+  expect lines(thirds, "1900", "-1", to: spreadsheet)
+    == "-1\t0\t1900-02-29T23:59:59.666666666\t60\t0\t{notes}; "
+      + "to_count rounded down by 259199/259200 tick\n"
 }
 
 test "a count with no candidate still has a line" {
-  expect lines("epoch=1970-01-01 rate=1 wrap=2^32", "2000", "5")
-    == "5\t-\t-\tno candidate in these years\n"
+  expect lines(unix_32_bit, "2000", "5") == "5\t-\t-\tno candidate in these years\n"
 }
 
-const spreadsheet = "epoch=1899-12-31 rate=1/86400 wrap=none fictitious=1900-02-29"
-const unix = "epoch=1970-01-01 rate=1 wrap=2^32"
+test "a count with no candidate fills the other clock's columns too" {
+  expect lines(unix_32_bit, "2000", "5", to: unix_32_bit)
+    == "5\t-\t-\t-\t-\tno candidate in these years\n"
+}
+
+test "a line that can't be written ends the list, and the failure is passed on" {
+  clock = notation.read_clock("epoch=1970-01-01 rate=1 wrap=86400")
+  report = Report { search: Search(clock, notation.read_years("1970")), target: none }
+  room = each(0, 1, 364)
+  var tries = 0
+  expect report.write_count("0", Integer.from_int(0), _ => {
+    tries += 1
+    if tries > room { fail Full {} }
+  }) fails Full {}
+
+  expect tries == room + 1
+}
+
+// ---- Restating on another clock ----
 
 test "a restated count wraps as the other clock does" {
   ntp = "epoch=1900-01-01 rate=1 wrap=2^32"
-  expect lines(unix, "2036", "2085978497", to: ntp)
+  expect lines(unix_32_bit, "2036", "2085978497", to: ntp)
     == "2085978497\t0\t2036-02-07T06:28:17\t1\t1\t-\n"
-  expect lines(ntp, "1969", "2208988799", to: unix)
+  expect lines(ntp, "1969", "2208988799", to: unix_32_bit)
     == "2208988799\t0\t1969-12-31T23:59:59\t4294967295\t-1\t-\n"
 }
 
 test "a restated count includes the other clock's fictitious days, and discloses its rounding" {
-  expect lines(unix, "2000", "946749600", to: spreadsheet)
+  expect lines(unix_32_bit, "2000", "946749600", to: spreadsheet)
     == "946749600\t0\t2000-01-01T18:00:00\t36526\t0\tto_count rounded down by 3/4 tick\n"
 }
 
@@ -56,7 +79,7 @@ test "a count is restated from the exact time, and not from the one that's shown
 }
 
 test "a fictitious day has a count only on a clock that shares it" {
-  expect lines(spreadsheet, "1900", "60", to: unix)
+  expect lines(spreadsheet, "1900", "60", to: unix_32_bit)
     == "60\t0\t1900-02-29T00:00:00\t-\t-\tfictitious day; the other clock has no such day\n"
   hours = "epoch=1900-02-28 rate=1/3600 wrap=none fictitious=1900-02-29"
   expect lines(spreadsheet, "1900", "60", to: hours)
@@ -71,30 +94,54 @@ test "a real time isn't flagged when the other clock's last tick was on a fictit
 }
 
 test "wraps are added to a negative count as it's written" {
-  expect lines(unix, "1969", "-1", to: unix)
+  expect lines(unix_32_bit, "1969", "-1", to: unix_32_bit)
     == "-1\t0\t1969-12-31T23:59:59\t4294967295\t-1\tbefore the epoch\n"
 }
 
-test "a count with no candidate fills the other clock's columns too" {
-  expect lines(unix, "2000", "5", to: unix) == "5\t-\t-\t-\t-\tno candidate in these years\n"
+// ---- Times without places ----
+
+test "a time has only the decimal places that it needs" {
+  expect lines("epoch=1970-01-01 rate=100 wrap=none", "1970", "1050")
+    == "1050\t0\t1970-01-01T00:00:10.5\t-\n"
 }
 
-test "a line may have every note at once, in a fixed order" {
-  thirds = "epoch=1900-03-01 rate=3 wrap=none fictitious=1900-02-29"
-  notes = "fictitious day; before the epoch; time rounded down by 2/3 ns"
-  expect lines(thirds, "1900", "-1", to: spreadsheet)
-    == "-1\t0\t1900-02-29T23:59:59.666666666\t60\t0\t{notes}; "
-      + "to_count rounded down by 259199/259200 tick\n"
+test "without places, a time is rounded down, even at the end of a year, and that's disclosed" {
+  expect lines("epoch=1970-01-01 rate=60 wrap=none", "1970", "1")
+    == "1\t0\t1970-01-01T00:00:00.016666666\ttime rounded down by 2/3 ns\n"
+  expect lines("epoch=1970-01-01 rate=10^12 wrap=none", "1969", "-1")
+    == "-1\t0\t1969-12-31T23:59:59.999999999\tbefore the epoch; time rounded down by 999/1000 ns\n"
 }
+
+test "any time that's shown keeps its tick, as a FIRST, a LAST or both" (
+  count: Int,
+  ticks: RatePart,
+  seconds: RatePart,
+) {
+  clock =
+    notation.read_clock("epoch=1900-03-01 rate={ticks}/{seconds} wrap=none fictitious=1900-02-29")
+  tick = Range { first: Integer.from_int(count), last: Integer.from_int(count) }
+  shown = timestamp_rounded_down(clock.instant_at(tick.first)).text
+  for known in ["{shown}..", "..{shown}", "{shown}..{shown}", shown] {
+    expect notation.read_period(known, clock.calendar).narrow(clock, tick) == tick
+  }
+}
+
+// ---- Times with places ----
 
 test "a time has just the places that were asked for, zeros included" {
   (places, time) = each((0, "07"), (1, "07.0"), (3, "07.000"), (9, "07.000000000"))
-  expect lines(unix, "1970", "7", places: places) == "7\t0\t1970-01-01T00:00:{time}\t-\n"
+  expect lines(unix_32_bit, "1970", "7", places: places) == "7\t0\t1970-01-01T00:00:{time}\t-\n"
 }
 
-const tenths = "epoch=1900-03-01 rate=10 wrap=none fictitious=1900-02-29,1900-02-30"
-const rounded_up = "time rounded up by 300000000 ns"
-const rounded_down = "time rounded down by 700000000 ns"
+test "half a nanosecond is a tie at nine places, and any less isn't" {
+  clock = "epoch=1970-01-01 rate=10^12 wrap=none"
+  expect lines(clock, "1970", "500", places: 9)
+    == "500\t0\t1970-01-01T00:00:00.000000001\ttime rounded up by 1/2 ns\n"
+  expect lines(clock, "1970", "499", places: 9)
+    == "499\t0\t1970-01-01T00:00:00.000000000\ttime rounded down by 499/1000 ns\n"
+}
+
+// ---- Rounding at midnight ----
 
 test "a real time is never rounded onto a fictitious day, or past one" {
   expect lines(tenths, "1900", "-1728003", places: 0)
@@ -109,7 +156,7 @@ test "a time on a fictitious day stays on it, and keeps its flag" {
 
 test "the other clock goes by the exact day, and its fictitious days don't stop a carry" {
   notes = "fictitious day; before the epoch; {rounded_down}; the other clock has no such day"
-  expect lines(tenths, "1900", "-3", to: unix, places: 0)
+  expect lines(tenths, "1900", "-3", to: unix_32_bit, places: 0)
     == "-3\t0\t1900-02-30T23:59:59\t-\t-\t{notes}\n"
   expect lines("epoch=1900-03-01 rate=10 wrap=none", "1900", "-3", to: tenths, places: 0)
     == "-3\t0\t1900-03-01T00:00:00\t-1728003\t0\tbefore the epoch; {rounded_up}\n"
@@ -122,30 +169,6 @@ test "the years go by the exact time, and a time is only carried into one of the
   expect lines(clock, "1999..2000", "-3", places: 0)
     == "-3\t0\t2000-01-01T00:00:00\tbefore the epoch; {rounded_up}\n"
   expect lines(clock, "2000", "-3", places: 0) == "-3\t-\t-\tno candidate in these years\n"
-}
-
-test "half a nanosecond is a tie at nine places, and any less isn't" {
-  clock = "epoch=1970-01-01 rate=10^12 wrap=none"
-  expect lines(clock, "1970", "500", places: 9)
-    == "500\t0\t1970-01-01T00:00:00.000000001\ttime rounded up by 1/2 ns\n"
-  expect lines(clock, "1970", "499", places: 9)
-    == "499\t0\t1970-01-01T00:00:00.000000000\ttime rounded down by 499/1000 ns\n"
-}
-
-type RatePart = Int where it > 0
-
-test "any time that's shown keeps its tick, as a FIRST, a LAST or both" (
-  count: Int,
-  ticks: RatePart,
-  seconds: RatePart,
-) {
-  clock =
-    notation.read_clock("epoch=1900-03-01 rate={ticks}/{seconds} wrap=none fictitious=1900-02-29")
-  tick = Range { first: Integer.from_int(count), last: Integer.from_int(count) }
-  shown = timestamp_rounded_down(clock.instant_at(tick.first)).text
-  for known in ["{shown}..", "..{shown}", "{shown}..{shown}", shown] {
-    expect notation.read_period(known, clock.calendar).narrow(clock, tick) == tick
-  }
 }
 
 test "around any midnight, the dates shown are in order, in the years and rightly flagged" {
@@ -164,19 +187,4 @@ test "around any midnight, the dates shown are in order, in the years and rightl
     expect notes.contains("fictitious day") == fictitious.has(time.cut('T').0)
     latest = time
   }
-}
-
-data Full {}
-
-test "a line that can't be written ends the list, and the failure is passed on" {
-  clock = notation.read_clock("epoch=1970-01-01 rate=1 wrap=86400")
-  report = Report { search: Search(clock, notation.read_years("1970")), target: none }
-  room = each(0, 1, 364)
-  var tries = 0
-  expect report.write_count("0", Integer.from_int(0), _ => {
-    tries += 1
-    if tries > room { fail Full {} }
-  }) fails Full {}
-
-  expect tries == room + 1
 }
