@@ -29,6 +29,8 @@ test "a mistake in an option stops the command before it prints" with scenarios 
   with_tool(() => {
     expect run_command("--clock rate=1 --years 1980 0")
       == option_mistake("--clock: epoch= is needed")
+    expect run_command("--clock 'epoch=1970-01-01 rate=1' --years 1970 5")
+      == option_mistake("--clock: wrap= is needed, even if it's wrap=none")
     expect run_command("{gps_weeks} --years 1990..1980 0")
       == option_mistake("--years: 1990 is after 1980")
     expect run_command("{gps_weeks} --years 1980 --to rate=1 0")
@@ -94,6 +96,45 @@ test "counts come from the arguments, or else from standard input" with scenario
   })
 }
 
+test "a count is octal only after 0o, and a minus sign covers a whole power" with scenarios {
+  stdout = """
+    {header}0o20\t-1\t1960-09-11T00:00:00\tbefore the epoch
+    0o20\t0\t1980-04-27T00:00:00\t-
+    0o20\t1\t1999-12-12T00:00:00\t-
+    -2^2\t-1\t1960-04-24T00:00:00\tbefore the epoch
+    -2^2\t0\t1979-12-09T00:00:00\tbefore the epoch
+    -2^2\t1\t1999-07-25T00:00:00\t-
+    0777\t-1\t1975-04-13T00:00:00\tbefore the epoch
+    0777\t0\t1994-11-27T00:00:00\t-
+
+    """
+  with_tool(() => {
+    expect run_command("{gps_weeks} --years 1960..1999 0o20 -2^2 0777") == CommandResult { stdout }
+  })
+}
+
+test "the years may be 0 or below" with scenarios {
+  julian_days = "--clock 'epoch=-4713-11-24T12:00:00 rate=1/86400 wrap=none'"
+  stdout = """
+    {header}0\t0\t-4713-11-24T12:00:00\t-
+    1721119\t0\t0000-02-29T12:00:00\t-
+    2451545\t0\t2000-01-01T12:00:00\t-
+
+    """
+  with_tool(() => {
+    expect run_command("{julian_days} --years -4713..2000 0 1721119 2451545")
+      == CommandResult { stdout }
+  })
+}
+
+test "a count may be too large for a signed 64-bit number" with scenarios {
+  stdout = "{header}2^63\t0\t292277026596-12-04T15:30:08\t-\n"
+  with_tool(() => {
+    expect run_command("--clock 'epoch=1970-01-01 rate=1 wrap=2^64' --years 292277026596 2^63")
+      == CommandResult { stdout }
+  })
+}
+
 test "a count that's refused doesn't stop the others" with scenarios {
   stderr = """
     epochs: line 1: 'x' isn't a whole number
@@ -103,6 +144,27 @@ test "a count that's refused doesn't stop the others" with scenarios {
   stdout = "{header}0\t0\t1980-01-06T00:00:00\t-\n"
   with_tool(() => {
     expect run_command("{gps_weeks} --years 1980", input: "x\n\n1024\n0\n")
+      == CommandResult { exit_code: 1, stdout, stderr }
+  })
+}
+
+test "a count with a decimal point or a plus sign is refused" with scenarios {
+  input = "\u{feff} 100 \r\n\n1024\n60.5\n+1\n0x10"
+  stdout = """
+    {header}100\t0\t1981-12-06T00:00:00\t-
+    100\t1\t2001-07-22T00:00:00\t-
+    0x10\t0\t1980-04-27T00:00:00\t-
+    0x10\t1\t1999-12-12T00:00:00\t-
+
+    """
+  stderr = """
+    epochs: line 3: 1024 doesn't fit a counter that wraps at 1024
+    epochs: line 4: '60.5' isn't a whole number
+    epochs: line 5: '+1' isn't a whole number
+
+    """
+  with_tool(() => {
+    expect run_command("{gps_weeks} --years 1980..2001", input)
       == CommandResult { exit_code: 1, stdout, stderr }
   })
 }
@@ -136,6 +198,34 @@ test "every candidate is restated on the other clock" with scenarios {
   with_tool(() => {
     expect run_command("{gps_weeks} --years 1980..1999 --to 'epoch=1970-01-01 rate=1 wrap=none' 0")
       == CommandResult { stdout }
+  })
+}
+
+test "a count from before the other clock's epoch is restated with negative wraps" with scenarios {
+  command = "--clock 'epoch=1900-01-01 rate=1 wrap=2^32' --to 'epoch=1970-01-01 rate=1 wrap=2^32'"
+  stdout = """
+    count\twraps\ttime\tto_count\tto_wraps\tnotes
+    2208988799\t0\t1969-12-31T23:59:59\t4294967295\t-1\t-
+    2208988800\t-\t-\t-\t-\tno candidate in these years
+
+    """
+  with_tool(() => {
+    expect run_command("{command} --years 1969 2208988799 2208988800") == CommandResult { stdout }
+  })
+}
+
+test "a fictitious day that both clocks count is restated like any other" with scenarios {
+  command = "--clock 'epoch=1900-02-28 rate=1/3600 wrap=none fictitious=1900-02-29'"
+    + " --to 'epoch=1899-12-31 rate=1/86400 wrap=none fictitious=1900-02-29'"
+  stdout = """
+    count\twraps\ttime\tto_count\tto_wraps\tnotes
+    18\t0\t1900-02-28T18:00:00\t59\t0\tto_count rounded down by 3/4 tick
+    24\t0\t1900-02-29T00:00:00\t60\t0\tfictitious day
+    54\t0\t1900-03-01T06:00:00\t61\t0\tto_count rounded down by 1/4 tick
+
+    """
+  with_tool(() => {
+    expect run_command("{command} --years 1900 18 24 54") == CommandResult { stdout }
   })
 }
 
@@ -429,6 +519,24 @@ test "a time that was shown keeps its candidate when it's given back as a LAST" 
     """
   with_tool(() => {
     expect run_command("{sixty_hertz} --years 1971..1974 --log", input) == CommandResult { stdout }
+  })
+}
+
+test "a KNOWN is the third field, and needs a date with no space next to its dots" with scenarios {
+  input = "100\t2001-07-22\n101\ta\t..\n102\tb\t1981-01-01 .. 1982-01-01\n"
+  stdout = """
+    {log_header}2001-07-22\t2\t100\t0\t1981-12-06T00:00:00\t-
+    2001-07-22\t2\t100\t1\t2001-07-22T00:00:00\t-
+
+    """
+  stderr = """
+    epochs: line 2: '..' has no date
+    epochs: line 3: '1981-01-01 ' isn't written like 1970-01-01 or 1970-01-01T12:30:00.5
+
+    """
+  with_tool(() => {
+    expect run_command("{gps_weeks} --years 1980..2001 --log", input)
+      == CommandResult { exit_code: 1, stdout, stderr }
   })
 }
 
