@@ -4,7 +4,7 @@ part proofs/clocks
 import big { Integer }
 import ./calendars { Calendar }
 import ./dates { Date }
-import ./exact { Fraction, Positive }
+import ./exact { Fraction, Positive, Whole }
 
 const seconds_per_day = 86_400
 
@@ -120,6 +120,16 @@ pub fn LegacyClock.ticks_at(self, instant: Instant) -> Fraction {
   elapsed.mul(Fraction { numerator: @rate.ticks, denominator: @rate.seconds })
 }
 
+// The first whole tick that's at the instant or after it.
+pub fn LegacyClock.first_tick_from(self, start: Instant) -> Integer {
+  claim every tick: Whole {
+    (tick.value >= result.value()) == (@overshoot(tick.value, start) >= 0)
+  }
+
+  ticks = @ticks_at(start)
+  exact.divide_rounding_up(ticks.numerator, ticks.denominator)
+}
+
 pub fn LegacyClock.instant_at(self, ticks: Integer) -> Instant {
   claim @reaches(ticks.value(), result)
 
@@ -144,7 +154,13 @@ pub proof fn ticks_follow_time(
   claim (a_ticks < b_ticks) == a.precedes(b)
   claim (a_ticks == b_ticks) == a.coincides(b)
 
-  ticks_follow_seconds(clock, a_ticks, a, b_ticks, b)
+  ticks_measure_seconds(clock, a_ticks, a, b_ticks, b)
+  scaled_numbers_share_a_sign(
+    a_ticks - b_ticks,
+    clock.rate.seconds.value() * (a.seconds.denominator.value() * b.seconds.denominator.value()),
+    lead(clock.calendar, a, b),
+    clock.rate.ticks.value(),
+  )
   seconds_follow_time(clock.calendar, a, b)
 }
 

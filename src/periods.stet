@@ -94,18 +94,9 @@ pub fn Period.narrow(self, clock: LegacyClock, ticks: Range) -> Range {
   }
 
   ticks.overlap(Range {
-    first: if @first is some(first) { first_tick_from(clock, first) } else { ticks.first },
+    first: if @first is some(first) { clock.first_tick_from(first) } else { ticks.first },
     last: if @last is some(last) { last_tick_until(clock, last) } else { ticks.last },
   })
-}
-
-fn first_tick_from(clock: LegacyClock, start: Instant) -> Integer {
-  claim every tick: Whole {
-    (tick.value >= result.value()) == (clock.overshoot(tick.value, start) >= 0)
-  }
-
-  ticks = clock.ticks_at(start)
-  exact.divide_rounding_up(ticks.numerator, ticks.denominator)
 }
 
 fn last_tick_until(clock: LegacyClock, end: End) -> Integer {
@@ -114,10 +105,7 @@ fn last_tick_until(clock: LegacyClock, end: End) -> Integer {
   }
 
   match end {
-    :before(limit) => first_tick_from(clock, limit).sub_int(1)
-    :day(date) => {
-      next_day = clock.calendar.date_at(clock.calendar.days_before(date).add_int(1))
-      first_tick_from(clock, clocks.midnight(next_day)).sub_int(1)
-    }
+    :before(limit) => clock.first_tick_from(limit).sub_int(1)
+    :day(date) => clock.first_tick_from(clocks.midnight(clock.calendar.day_after(date))).sub_int(1)
   }
 }

@@ -63,12 +63,12 @@ pub spec fn Search.admits(self, count: Integer, candidate: Candidate) -> Bool {
 pub fn Search.new(clock: LegacyClock, years: Years) -> Search {
   claim result.clock == clock and result.years == years
 
-  first = first_tick_from(clock, years.first)
-  last = first_tick_from(clock, years.last.add_int(1)).sub_int(1)
+  first = first_tick_of_year(clock, years.first)
+  last = first_tick_of_year(clock, years.last.add_int(1)).sub_int(1)
   Search { clock, years, ticks: Range { first, last } }
 }
 
-fn first_tick_from(clock: LegacyClock, year: Integer) -> Integer {
+fn first_tick_of_year(clock: LegacyClock, year: Integer) -> Integer {
   claim every ticks: Integer, instant: Instant {
     if clock.reaches(ticks.value(), instant) {
       (ticks.value() >= result.value()) == (instant.date.year.value() >= year.value())
@@ -77,14 +77,15 @@ fn first_tick_from(clock: LegacyClock, year: Integer) -> Integer {
 
   // A clock may count a fictitious January 0, so that's where a year starts.
   start = clocks.midnight(Date { year, month: 1, day: 0 })
-  exact_ticks = clock.ticks_at(start)
-  first = exact.divide_rounding_up(exact_ticks.numerator, exact_ticks.denominator)
+  first = clock.first_tick_from(start)
   prove every ticks: Integer, instant: Instant {
     if clock.reaches(ticks.value(), instant) {
       (ticks.value() >= first.value()) == (instant.date.year.value() >= year.value())
     }
   } by {
-    year_starts_at_first_tick(clock, start, first.value(), instant, ticks.value())
+    spec tick = Whole { value: ticks.value() }
+    prove (tick.value >= first.value()) == (clock.overshoot(tick.value, start) >= 0)
+    year_starts_on_january_0(clock, start, instant, ticks.value())
   }
 
   first

@@ -5,35 +5,6 @@ proof fn scaled_numbers_share_a_sign(a: Int, a_factor: Int, b: Int, b_factor: In
   claim (a < 0) == (b < 0), (a == 0) == (b == 0)
 }
 
-proof fn ticks_follow_seconds(
-  clock: LegacyClock,
-  a_ticks: Int,
-  a: Instant,
-  b_ticks: Int,
-  b: Instant,
-) {
-  require clock.reaches(a_ticks, a), clock.reaches(b_ticks, b)
-  claim (a_ticks < b_ticks) == (lead(clock.calendar, a, b) < 0)
-  claim (a_ticks == b_ticks) == (lead(clock.calendar, a, b) == 0)
-
-  spec a_parts = a.seconds.denominator.value()
-  spec b_parts = b.seconds.denominator.value()
-  spec scale = clock.epoch.seconds.denominator.value() * clock.rate.ticks.value()
-  prove clock.tick_parts(a) * b_parts - clock.tick_parts(b) * a_parts
-    == lead(clock.calendar, a, b) * scale
-
-  // The same difference, in terms of the ticks.
-  prove clock.tick_parts(a) * b_parts - clock.tick_parts(b) * a_parts
-    == (a_ticks - b_ticks) * (clock.parts_per_tick(a) * b_parts)
-
-  scaled_numbers_share_a_sign(
-    a_ticks - b_ticks,
-    clock.parts_per_tick(a) * b_parts,
-    lead(clock.calendar, a, b),
-    scale,
-  )
-}
-
 proof fn overshoot_follows_seconds(
   clock: LegacyClock,
   ticks: Int,
