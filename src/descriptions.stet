@@ -110,7 +110,7 @@ pub spec fn is_counted(text: [u8], calendar: Calendar) -> Bool {
 }
 
 // The seconds of its day that a LAST includes: those up to the end of its last written digit, or
-// all of them if it has no time.
+// all of them if it has no time. A time's value counts units of that digit, so it ends 1 later.
 pub spec fn seconds_included(last: [u8]) -> Ratio {
   time = spelling.time_value(last.cut('T').1 else "")
     else return Ratio { numerator: 24 * 60 * 60, denominator: 1 }

@@ -119,27 +119,40 @@ fn read_date(text: Str) -> Date? {
   }
 }
 
-// Reads HH:MM:SS, with any number of decimal places, as the seconds since midnight. The fraction
-// counts units of the last digit, so .6 is in tenths and .60 in hundredths.
-fn read_time(text: Str) -> Fraction? {
-  claim (result is none) == (spelling.time_value(text) is none)
-  claim if result is some(seconds) and spelling.time_value(text) is some(value) {
-    value.numerator == seconds.numerator.value()
-      and value.denominator == seconds.denominator.value()
-  }
+// A time of day, in units of its last written digit. So 00:00:01.6 is 16 tenths, and 00:00:01.60 is
+// 160 hundredths. They start together, but the first ends later.
+type WrittenTime { units: Integer, units_per_second: Positive }
+  claim 0 <= @units.value() < 24 * 60 * 60 * @units_per_second.value()
 
-  claim if result is some(seconds) {
-    0 <= seconds.numerator.value() < 24 * 60 * 60 * seconds.denominator.value()
-  }
+spec fn WrittenTime.is_written_as(self, text: [u8]) -> Bool {
+  spelling.time_value(text) is some(value)
+    and value.numerator == @units.value()
+    and value.denominator == @units_per_second.value()
+}
+
+// The seconds from midnight until its last digit starts.
+fn WrittenTime.start(take self) -> Fraction {
+  Fraction { numerator: @units, denominator: @units_per_second }
+}
+
+// The seconds from midnight until its last digit is over.
+fn WrittenTime.end(take self) -> Fraction {
+  Fraction { numerator: @units.add_int(1), denominator: @units_per_second }
+}
+
+// Reads HH:MM:SS, with any number of decimal places.
+fn read_time(text: Str) -> WrittenTime? {
+  claim (result is none) == (spelling.time_value(text) is none)
+  claim if result is some(written) { written.is_written_as(text) }
 
   (whole, places) = text.cut('.')
   [hours, minutes, seconds] = whole.split(':').list() else return none
   (hour, minute, second) = (try two_digits(hours), try two_digits(minutes), try two_digits(seconds))
   proof spelling.time_has_three_fields(whole, hours, minutes, seconds)
   if hour > 23 or minute > 59 or second > 59 { return none }
-  total = Fraction.whole(Integer.from_int(hour * 3600 + minute * 60 + second))
-  decimals = places else return total
-  denominator = Integer.from_int(10).pow(decimals.size)
+  total = Integer.from_int(hour * 3600 + minute * 60 + second)
+  decimals = places else return WrittenTime { units: total, units_per_second: Integer.from_int(1) }
+  units_per_second = Integer.from_int(10).pow(decimals.size)
   proof {
     powers_agree(10, decimals.size)
     if spelling.decimal_value(decimals) is not none {
@@ -149,20 +162,47 @@ fn read_time(text: Str) -> Fraction? {
     prove text[..8] == whole and text[9..] == decimals
   }
 
-  total.add(Fraction { numerator: try digits(decimals), denominator })
+  WrittenTime { units: total.mul(units_per_second).add(try digits(decimals)), units_per_second }
 }
 
-fn read_instant(text: Str) -> Instant? {
+// A date, and a time of day if one was written.
+data WrittenInstant { date: Date, time: WrittenTime? }
+
+spec fn WrittenInstant.is_written_as(self, text: [u8]) -> Bool {
+  (day, time_of_day) = text.cut('T')
+  @date.is_written_as(day)
+    and if @time is some(written) {
+      time_of_day is some(rest) and written.is_written_as(rest)
+    } else {
+      time_of_day is none
+    }
+}
+
+// What it means as an epoch or a FIRST: one exact moment.
+fn WrittenInstant.start(take self) -> Instant {
+  written = take @time else return clocks.midnight(@date)
+  Instant { date: @date, seconds: written.start() }
+}
+
+// What it means as a LAST: the whole of its last written digit, or its whole day if it has no time.
+fn WrittenInstant.end(take self) -> End {
+  written = take @time else return :day(@date)
+  seconds = written.end()
+  if clocks.is_within_a_day(seconds) {
+    :before(Instant { date: @date, seconds })
+  } else {
+    :day(@date)
+  }
+}
+
+fn read_instant(text: Str) -> WrittenInstant? {
   claim (result is not none) == descriptions.is_instant(text)
-  claim if result is some(instant) { descriptions.names_instant(text, instant) }
+  claim if result is some(written) { written.is_written_as(text) }
 
   (day, time_of_day) = text.cut('T')
   date = try read_date(day)
-  if time_of_day is some(rest) {
-    Instant { date, seconds: try read_time(rest) }
-  } else {
-    clocks.midnight(date)
-  }
+  rest = time_of_day else return WrittenInstant { date, time: none }
+  WrittenInstant { date, time: try read_time(rest) }
 }
 
 fn read_rate(text: Str) -> Rate? {
@@ -257,7 +297,7 @@ pub fn read_clock(description: Str) -> LegacyClock {
     fail mistake("the epoch's day {epoch.date} never existed, and isn't listed as fictitious")
   }
 
-  LegacyClock { calendar, epoch, rate, wrap }
+  LegacyClock { calendar, epoch: epoch.start(), rate, wrap }
 }
 
 // Reads "1980..2030", or a single year.
@@ -301,11 +341,9 @@ pub fn read_count(text: Str, clock: LegacyClock) -> Integer {
 }
 
 // Reads an instant on a day that the calendar counts.
-fn read_period_end(text: Str, calendar: Calendar) -> Instant {
+fn read_period_end(text: Str, calendar: Calendar) -> WrittenInstant {
   claim succeeds == descriptions.is_counted(text, calendar)
-  claim if succeeds {
-    descriptions.names_instant(text, result) and calendar.counts(result.date)
-  }
+  claim if succeeds { result.is_written_as(text) and calendar.counts(result.date) }
 
   instant = read_instant(text)
     else fail mistake("'{text}' isn't written like 1970-01-01 or 1970-01-01T12:30:00.5")
@@ -322,21 +360,22 @@ fn read_period_end(text: Str, calendar: Calendar) -> Instant {
   instant
 }
 
-// A LAST includes the whole of its last written digit, or its whole day if it has no time.
+fn read_first(text: Str, calendar: Calendar) -> Instant {
+  claim succeeds == descriptions.is_counted(text, calendar)
+  claim if succeeds {
+    descriptions.names_instant(text, result) and calendar.counts(result.date)
+  }
+
+  read_period_end(text, calendar).start()
+}
+
 fn read_last(text: Str, calendar: Calendar) -> End {
   claim succeeds == descriptions.is_counted(text, calendar)
   claim if succeeds {
     descriptions.names_end(text, result) and calendar.counts(result.date())
   }
 
-  Instant { date, seconds } = read_period_end(text, calendar)
-  if not text.has('T') { return :day(date) }
-  next_digit = Fraction { ..seconds, numerator: seconds.numerator.add_int(1) }
-  if clocks.is_within_a_day(next_digit) {
-    :before(Instant { date, seconds: next_digit })
-  } else {
-    :day(date)
-  }
+  read_period_end(text, calendar).end()
 }
 
 // Reads FIRST..LAST, where one end may be left out, or a lone value that's both ends.
@@ -349,7 +388,7 @@ pub fn read_period(text: Str, calendar: Calendar) -> Period {
   (first_text, rest) = text.cut_text("..")
   last_text = rest else first_text
   if first_text.is_empty() and last_text.is_empty() { fail mistake("'{text}' has no date") }
-  first: Instant? = if first_text.is_empty() { none } else { read_period_end(first_text, calendar) }
+  first: Instant? = if first_text.is_empty() { none } else { read_first(first_text, calendar) }
   last: End? = if last_text.is_empty() { none } else { read_last(last_text, calendar) }
   proof if first is some(start) and last is some(end) {
     order_is_as_written(first_text, start, last_text, end)

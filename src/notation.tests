@@ -11,9 +11,9 @@ test "a description's fields may be in any order" {
 }
 
 test "an epoch may be ancient, fictitious or partway through a second" {
-  expect read_instant("-4713-11-24T12:00:00")
+  expect read_instant("-4713-11-24T12:00:00")?.start()
     == Instant { date: date(-4713, 11, 24), seconds: fraction(43_200, 1) }
-  expect read_instant("2000-01-01T11:58:55.816")?.seconds == fraction(43_135_816, 1000)
+  expect read_instant("2000-01-01T11:58:55.816")?.start().seconds == fraction(43_135_816, 1000)
   expect read_clock("epoch=1900-01-00 rate=1 wrap=none fictitious=1900-01-00") succeeds
 }
 

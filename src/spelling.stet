@@ -70,7 +70,8 @@ pub spec fn whole_seconds_value(text: [u8]) -> Int? {
   if hour < 24 and minute < 60 and second < 60 { (hour * 60 + minute) * 60 + second } else { none }
 }
 
-// The same, where a point and any number of decimal places may follow.
+// The same, where a point and any number of decimal places may follow. The ratio counts units of
+// the last digit, so .6 is in tenths and .60 in hundredths.
 pub spec fn time_value(text: [u8]) -> Ratio? {
   if text.size <= 8 {
     return Ratio { numerator: try whole_seconds_value(text), denominator: 1 }
