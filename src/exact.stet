@@ -54,13 +54,17 @@ pub fn Fraction.add(self, other: Fraction) -> Fraction {
   Fraction { numerator, denominator: @denominator.mul(other.denominator) }
 }
 
-pub fn Fraction.sub(self, other: Fraction) -> Fraction {
-  @add(Fraction { numerator: other.numerator.neg(), denominator: other.denominator })
-}
+pub fn Fraction.neg(self) -> Fraction { Fraction { ..self, numerator: @numerator.neg() } }
+
+pub fn Fraction.sub(self, other: Fraction) -> Fraction { @add(other.neg()) }
 
 pub fn Fraction.mul(self, other: Fraction) -> Fraction {
   numerator = @numerator.mul(other.numerator)
   Fraction { numerator, denominator: @denominator.mul(other.denominator) }
+}
+
+pub fn Fraction.mul_int(self, factor: Int) -> Fraction {
+  Fraction { ..self, numerator: @numerator.mul_int(factor) }
 }
 
 // The library's gcd isn't proved, so this tests that nothing is left over.

@@ -6,15 +6,13 @@ import ./calendars { Calendar }
 import ./chains { Range }
 import ./clocks { Instant, LegacyClock }
 import ./descriptions
-import ./exact { Fraction, Rounded }
+import ./exact { Fraction }
 import ./logs { Entry }
 import ./periods { Period }
 import ./restate
 import ./rounding { Places, RoundedTime }
 import ./search { Candidate, Candidates, Search }
 import ./spelling
-
-const nanoseconds_per_second = 1_000_000_000
 
 // `target` is the clock to restate the candidates on, if there is one. Without `places`, times are
 // rounded down to the nanosecond.
@@ -37,16 +35,6 @@ pub fn Report.write_header<E>(self, write: fn([u8]) fails E) {
   write(@header())
 }
 
-// Rounding down keeps a time on its own day, and so in its year and on its side of a fictitious
-// day.
-fn nanoseconds_since_midnight(instant: Instant) -> Rounded {
-  spec seconds = instant.seconds
-  claim result.accounts_for(seconds.numerator.value() * 1_000_000_000, seconds.denominator.value())
-  claim 0 <= result.whole.value() < 24 * 60 * 60 * 1_000_000_000
-
-  instant.seconds.mul(Fraction.whole(Integer.from_int(nanoseconds_per_second))).round_down()
-}
-
 fn whole_time_of_day(seconds: Int) -> Text {
   proved require 0 <= seconds < 24 * 60 * 60
   claim spelling.whole_seconds_value(result) == some(seconds)
@@ -56,32 +44,16 @@ fn whole_time_of_day(seconds: Int) -> Text {
   "{hour.zero_pad(2)}:{minute.zero_pad(2)}:{second.zero_pad(2)}"
 }
 
-fn time_of_day(since_midnight: Integer) -> Text {
-  proved require 0 <= since_midnight.value() < 24 * 60 * 60 * 1_000_000_000
-  claim result.size <= "HH:MM:SS.123456789".size
-  claim spelling.time_value(result) is some(seconds)
-    and seconds.equals(since_midnight.value(), 1_000_000_000)
-
-  total = since_midnight.to_int() else panic("a day's nanoseconds fit in an Int")
-  (seconds, nanoseconds) = (total / nanoseconds_per_second, total % nanoseconds_per_second)
-  whole = whole_time_of_day(seconds)
-  if nanoseconds == 0 { return whole }
-  nine_places = nanoseconds.zero_pad(9)
-  places = nine_places.trim_end_chars("0")
-  proof spelling.time_reads_back(whole, seconds, nanoseconds, places.size)
-  "{whole}.{places}"
-}
-
 // Whether the text is a time of day with just this many places, and this many units of the last.
-spec fn is_time_to_places(text: [u8], units: Int, places: Places) -> Bool {
+spec fn is_time_of_day(text: [u8], units: Int, places: Places) -> Bool {
   text.size == (if places == 0 { 8 } else { 9 + places })
     and spelling.time_value(text) is some(seconds)
     and seconds.equals(units, Int(10).power(places))
 }
 
-fn time_of_day_to_places(units: Int, places: Places) -> Text {
+fn time_of_day(units: Int, places: Places) -> Text {
   proved require 0 <= units < 24 * 60 * 60 * Int(10).power(places)
-  claim is_time_to_places(result, units, places)
+  claim is_time_of_day(result, units, places)
 
   per_second = Int(10).pow(places)
   whole = whole_time_of_day(units / per_second)
@@ -89,19 +61,19 @@ fn time_of_day_to_places(units: Int, places: Places) -> Text {
   if places == 0 { whole } else { "{whole}.{(units % per_second).zero_pad(places)}" }
 }
 
-// Whether the text is the instant's date, a T, and its time of day in whole nanoseconds, with at
-// most nine places.
-spec fn is_timestamp(text: [u8], instant: Instant) -> Bool {
-  (date, some(time)) = text.cut('T') else return false
-  (numerator, denominator) = exact_nanoseconds(instant)
-  instant.date.is_written_as(date)
-    and time.size <= "HH:MM:SS.123456789".size
-    and spelling.time_value(time) is some(seconds)
-    and seconds.equals(numerator.floor_div(denominator), 1_000_000_000)
+// Whether the text is the date, a T, and the time of day.
+spec fn is_timestamp(text: [u8], time: RoundedTime) -> Bool {
+  (date, some(rest)) = text.cut('T') else return false
+  time.date.is_written_as(date) and is_time_of_day(rest, time.units, time.places)
 }
 
-spec fn exact_nanoseconds(instant: Instant) -> (Int, Int) {
-  (instant.seconds.numerator.value() * 1_000_000_000, instant.seconds.denominator.value())
+fn timestamp(time: RoundedTime) -> Text {
+  proved require time.is_within_its_day()
+  claim is_timestamp(result, time)
+
+  (date_text, time_text) = ("{time.date}", time_of_day(time.units, time.places))
+  proof spelling.date_ends_before_t(date_text, time_text)
+  "{date_text}T{time_text}"
 }
 
 // A note on rounding holds the nanoseconds, or the part of a tick, that were dropped or added.
@@ -170,33 +142,6 @@ spec fn is_dropped_from(amount: Fraction, numerator: Int, denominator: Int) -> B
     and amount.numerator.value() > 0
 }
 
-// The column `time`, and its note if it was rounded.
-data Timestamp { text: Text, note: Note? }
-
-spec fn Timestamp.is_rounded_down_from(self, instant: Instant) -> Bool {
-  (numerator, denominator) = exact_nanoseconds(instant)
-  is_timestamp(@text, instant)
-    and if numerator.floor_mod(denominator) == 0 {
-      @note is none
-    } else {
-      @note is some(:time_rounded_down(amount)) and is_dropped_from(amount, numerator, denominator)
-    }
-}
-
-fn timestamp_rounded_down(instant: Instant) -> Timestamp {
-  spec nanoseconds = exact_nanoseconds(instant)
-  claim result.is_rounded_down_from(instant)
-
-  time = nanoseconds_since_midnight(instant)
-  proof exact.rounding_is_unique(time, nanoseconds.0, nanoseconds.1)
-  (date_text, time_text) = ("{instant.date}", time_of_day(time.whole))
-  proof spelling.date_ends_before_t(date_text, time_text)
-  Timestamp {
-    text: "{date_text}T{time_text}",
-    note: if time.dropped.numerator.is_zero() { none } else { :time_rounded_down(time.dropped) },
-  }
-}
-
 // A time that's shown without places may be given back as a FIRST, a LAST or both. That KNOWN is
 // accepted, and includes the exact time.
 pub proof fn shown_time_keeps_its_candidate(
@@ -205,7 +150,7 @@ pub proof fn shown_time_keeps_its_candidate(
   known: [u8],
   period: Period,
 ) {
-  spec shown = timestamp_rounded_down(instant).text
+  spec shown = timestamp(rounding.down_to_nanosecond(instant))
   spec (first, last) = (descriptions.ends(known).0, descriptions.ends(known).1)
 
   require calendar.counts(instant.date), first.size + last.size > 0
@@ -223,79 +168,62 @@ pub proof fn shown_time_keeps_its_candidate(
   if period.last is some(end) { end.date().year.equals_by_value(instant.date.year) }
 }
 
-// Whether the text is the rounded time, and the note says which way it moved and by how much.
-spec fn Timestamp.shows(self, time: RoundedTime, places: Places) -> Bool {
-  (date, some(time_of_day)) = @text.bytes.cut('T') else return false
-  (added, parts) = (time.added.numerator.value() * 1_000_000_000, time.added.denominator.value())
-  time.date.is_written_as(date)
-    and is_time_to_places(time_of_day, time.units, places)
-    and match @note {
-      none => added == 0
-      some(:time_rounded_up(amount)) => is_amount(amount, added, parts)
-      some(:time_rounded_down(amount)) => is_amount(amount, -added, parts)
-      else => false
-    }
-}
-
 spec fn is_amount(amount: Fraction, numerator: Int, denominator: Int) -> Bool {
   numerator > 0
     and amount.numerator.value() == numerator
     and amount.denominator.value() == denominator
 }
 
-fn timestamp_to_places(time: RoundedTime, places: Places) -> Timestamp {
-  proved require 0 <= time.units < 24 * 60 * 60 * Int(10).power(places)
-  claim result.shows(time, places)
-
-  amount = Fraction {
-    numerator: time.added.numerator.abs().mul_int(nanoseconds_per_second),
-    denominator: time.added.denominator,
+// Says which way the time was rounded, and by how much, unless it's exact.
+fn rounding_note(time: RoundedTime) -> Note? {
+  spec added = time.added.numerator.value()
+  spec parts = time.added.denominator.value()
+  claim match result {
+    none => added == 0
+    some(:time_rounded_up(amount)) => is_amount(amount, added, parts)
+    some(:time_rounded_down(amount)) => is_amount(amount, -added, parts)
+    else => false
   }
 
-  (date_text, time_text) = ("{time.date}", time_of_day_to_places(time.units, places))
-  proof spelling.date_ends_before_t(date_text, time_text)
-  Timestamp {
-    text: "{date_text}T{time_text}",
-    note: if time.added.numerator.is_zero() {
-      none
-    } else if time.added.numerator.negative {
-      :time_rounded_down(amount)
-    } else {
-      :time_rounded_up(amount)
-    },
+  if time.added.numerator.is_zero() {
+    none
+  } else if time.added.numerator.negative {
+    :time_rounded_down(time.added.neg())
+  } else {
+    :time_rounded_up(time.added)
   }
 }
 
-fn Report.timestamp(self, instant: Instant) -> Timestamp {
+fn Report.shown_time(self, instant: Instant) -> RoundedTime {
   claim match @places {
     none => result.is_rounded_down_from(instant)
-    some(places) => result.shows(rounding.to_nearest(instant, places, @search), places)
+    some(places) => result == rounding.to_nearest(instant, places, @search)
   }
 
-  places = @places else return timestamp_rounded_down(instant)
-  timestamp_to_places(rounding.to_nearest(instant, places, @search), places)
+  places = @places else return rounding.down_to_nanosecond(instant)
+  rounding.to_nearest(instant, places, @search)
 }
 
 // The columns `wraps` and `time`, and their notes. The flags go by the exact time.
 fn Report.time_part(self, candidate: Candidate) -> Line {
-  spec shown = @timestamp(candidate.instant)
+  spec shown = @shown_time(candidate.instant)
 
   claim result.columns.size == 2
   claim result.columns[0] == signed_decimal(candidate.wraps.value())
-  claim result.columns[1] == shown.text
+  claim result.columns[1] == timestamp(shown)
 
   // Each note is there exactly when it's due, and there are no others.
   claim result.notes.has(:fictitious_day) == not candidate.instant.date.exists()
   claim result.notes.has(:before_the_epoch) == (candidate.ticks.value() < 0)
   claim result.notes.filter(note => note is not (:fictitious_day | :before_the_epoch))
-    == if shown.note is some(note) { [note] } else { [] }
+    == if rounding_note(shown) is some(note) { [note] } else { [] }
 
-  Timestamp { text, note } = @timestamp(candidate.instant)
+  time = @shown_time(candidate.instant)
   var notes = List<Note>()
   if not candidate.instant.date.is_real() { notes.push(:fictitious_day) }
   if candidate.ticks.sign() < 0 { notes.push(:before_the_epoch) }
-  if take note is some(rounded) { notes.push(rounded) }
-  Line { columns: ["{candidate.wraps}".into_bytes(), text.into_bytes()], notes }
+  if rounding_note(time) is some(rounded) { notes.push(rounded) }
+  Line { columns: ["{candidate.wraps}".into_bytes(), timestamp(time).into_bytes()], notes }
 }
 
 // Whether the columns are what the counter shows after this many ticks, and how often it wrapped.

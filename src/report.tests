@@ -120,7 +120,7 @@ test "any time that's shown keeps its tick, as a FIRST, a LAST or both" (
   clock =
     notation.read_clock("epoch=1900-03-01 rate={ticks}/{seconds} wrap=none fictitious=1900-02-29")
   tick = Range { first: Integer.from_int(count), last: Integer.from_int(count) }
-  shown = timestamp_rounded_down(clock.instant_at(tick.first)).text
+  shown = timestamp(rounding.down_to_nanosecond(clock.instant_at(tick.first)))
   for known in ["{shown}..", "..{shown}", "{shown}..{shown}", shown] {
     expect notation.read_period(known, clock.calendar).narrow(clock, tick) == tick
   }

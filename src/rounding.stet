@@ -1,4 +1,4 @@
-// Rounds a time to a few decimal places of a second.
+// Rounds a time for showing: down to the nanosecond, or to the nearest of a few decimal places.
 part proofs/rounding
 
 import big { Integer }
@@ -8,11 +8,60 @@ import ./dates { Date }
 import ./exact { Fraction }
 import ./search { Search }
 
+const nanoseconds_per_second = 1_000_000_000
+
 pub type Places = Int where 0 <= it <= 9
 
-// `units` have passed since the date's midnight, and each is a 1 in the last decimal place.
-// `added` is the seconds that rounding added, so it's negative if the time was rounded down.
-pub data RoundedTime { date: Date, units: Int, added: Fraction }
+// `units` have passed since the date's midnight, and each is a 1 in the last of the decimal places.
+// `added` is the nanoseconds that rounding added, so it's negative if the time was rounded down.
+pub data RoundedTime { date: Date, units: Int, places: Places, added: Fraction }
+
+pub spec fn RoundedTime.is_within_its_day(self) -> Bool {
+  0 <= @units < 86_400 * Int(10).power(@places)
+}
+
+// Whether the time is the instant in whole nanoseconds, and `added` takes off just the rest.
+pub spec fn RoundedTime.is_rounded_down_from(self, instant: Instant) -> Bool {
+  above = instant.seconds.numerator.value() * 1_000_000_000
+  below = instant.seconds.denominator.value()
+  @date == instant.date
+    and @is_within_its_day()
+    and @units * 1_000_000_000 == above.floor_div(below) * Int(10).power(@places)
+    and @added.denominator.value() == below
+    and @added.numerator.value() == -above.floor_mod(below)
+}
+
+// The result has only the places that it needs. Rounding down keeps a time on its own day, and so
+// in its year and on its side of a fictitious day.
+pub fn down_to_nanosecond(instant: Instant) -> RoundedTime {
+  claim result.is_rounded_down_from(instant)
+
+  nanoseconds = instant.seconds.mul_int(nanoseconds_per_second)
+  rounded = nanoseconds.round_down()
+  proof exact.rounding_is_unique(
+    rounded,
+    nanoseconds.numerator.value(),
+    nanoseconds.denominator.value(),
+  )
+  whole = rounded.whole.to_int() else panic("a day's nanoseconds fit in an Int")
+  (units, places) = in_fewest_places(whole)
+  RoundedTime { date: instant.date, units, places, added: rounded.dropped.neg() }
+}
+
+// The same time in the largest units that can hold it, and how many places those take.
+fn in_fewest_places(nanoseconds: Int) -> (Int, Places) {
+  claim result.0 * 1_000_000_000 == nanoseconds * Int(10).power(result.1)
+
+  var units = nanoseconds, places: Places = 9
+  while places > 0 and units % 10 == 0 {
+    invariant units * 1_000_000_000 == nanoseconds * Int(10).power(places)
+
+    units /= 10
+    places -= 1
+  }
+
+  (units, places)
+}
 
 // A time may be carried past midnight just if both days are real, and the next is in the years.
 spec fn may_carry(search: Search, date: Date, next: Date) -> Bool {
@@ -50,14 +99,16 @@ pub spec fn RoundedTime.is_nearest_to(
   per_second = Int(10).power(places)
   (above, below) = (instant.seconds.numerator.value(), instant.seconds.denominator.value())
   carried = if @date == instant.date { 0 } else { 86_400 * per_second }
+  excess = (carried + @units) * below - above * per_second
   is_held_back = @units == 86_400 * per_second - 1
     and every next: Date { not may_carry(search, instant.date, next) }
   (@date == instant.date or (may_carry(search, instant.date, @date) and @units == 0))
-    and 0 <= @units < 86_400 * per_second
+    and @places == places
+    and @is_within_its_day()
     and @added.denominator.value() == per_second * below
-    and @added.numerator.value() == (carried + @units) * below - above * per_second
-    and 2 * @added.numerator.value() <= below
-    and (-below < 2 * @added.numerator.value() or is_held_back)
+    and @added.numerator.value() == excess * 1_000_000_000
+    and 2 * excess <= below
+    and (-below < 2 * excess or is_held_back)
 }
 
 pub fn to_nearest(instant: Instant, places: Places, search: Search) -> RoundedTime {
@@ -69,25 +120,25 @@ pub fn to_nearest(instant: Instant, places: Places, search: Search) -> RoundedTi
 
   proof power_grows_with_exponent(10, places, 9)
   per_second = Int(10).pow(places)
-  scale = Integer.from_int(per_second)
-  nearest = instant.seconds.mul(Fraction.whole(scale)).nearest()
+  nearest = instant.seconds.mul_int(per_second).nearest()
   units = nearest.to_int() else panic("a day's nanoseconds fit in an Int")
   proof nearest_is_at_most_midnight(instant, units, per_second)
   if units < 24 * 60 * 60 * per_second {
-    moved_to(instant, units, per_second)
+    moved_to(instant, units, places)
   } else if day_to_carry_into(search, instant.date) is some(date) {
-    RoundedTime { ..moved_to(instant, units, per_second), date, units: 0 }
+    RoundedTime { ..moved_to(instant, units, places), date, units: 0 }
   } else {
-    moved_to(instant, units - 1, per_second)
+    moved_to(instant, units - 1, places)
   }
 }
 
 // Moves the instant to this many units after its own day began.
-fn moved_to(instant: Instant, units: Int, per_second: Int) -> RoundedTime {
-  require per_second > 0
-
-  time = Fraction { numerator: Integer.from_int(units), denominator: Integer.from_int(per_second) }
-  RoundedTime { date: instant.date, units, added: time.sub(instant.seconds) }
+fn moved_to(instant: Instant, units: Int, places: Places) -> RoundedTime {
+  proof power_grows_with_exponent(10, places, 9)
+  per_second = Integer.from_int(Int(10).pow(places))
+  time = Fraction { numerator: Integer.from_int(units), denominator: per_second }
+  added = time.sub(instant.seconds).mul_int(nanoseconds_per_second)
+  RoundedTime { date: instant.date, units, places, added }
 }
 
 // No two moments are rounded to the same time by the same amount. So that time and the amount

@@ -68,7 +68,8 @@ proof fn nearest_times_keep_order(
 
   calendars.positions_follow_dates(calendar, a.date, b.date)
   calendars.positions_follow_dates(calendar, x.date, y.date)
-  if a.date == b.date and -b.seconds.denominator.value() < 2 * y.added.numerator.value() {
+  if a.date == b.date
+      and -b.seconds.denominator.value() * 1_000_000_000 < 2 * y.added.numerator.value() {
     per_second = Int(10).power(places)
     a_units = (if x.date == a.date { 0 } else { 86_400 * per_second }) + x.units
     b_units = (if y.date == b.date { 0 } else { 86_400 * per_second }) + y.units
