@@ -1,10 +1,15 @@
 // Reads the lines of a log.
+part proofs/logs
+
 import big { Integer }
-import ./clocks { LegacyClock }
+import ./calendars { Calendar }
+import ./clocks { Instant, LegacyClock }
 import ./descriptions
 import ./notation { Mistake }
 import ./periods { Period }
+import ./rounding
 import ./spelling
+import ./timestamps { timestamp }
 
 // What one line says. `label` is the count as it was written, and `name` may be empty.
 pub data Fields { label: Text, count: Integer, name: List<u8>, known: Period }
@@ -108,4 +113,30 @@ pub fn read(lines: [List<u8>], clock: LegacyClock) -> Log {
   }
 
   log
+}
+
+// A time that's shown without places may be given back as a FIRST, a LAST or both. That KNOWN is
+// accepted, and includes the exact time.
+pub proof fn shown_time_keeps_its_candidate(
+  instant: Instant,
+  calendar: Calendar,
+  known: [u8],
+  period: Period,
+) {
+  spec shown = timestamp(rounding.down_to_nanosecond(instant))
+  spec (first, last) = (descriptions.ends(known).0, descriptions.ends(known).1)
+
+  require calendar.counts(instant.date), first.size + last.size > 0
+  require first == shown or first.size == 0, last == shown or last.size == 0
+
+  claim descriptions.is_period(known, calendar)
+  claim if descriptions.names_period(known, period) { period.includes(instant) }
+
+  if spelling.time_value(shown.bytes.cut('T').1 else "") is some(time) {
+    places = max((shown.bytes.cut('T').1 else "").size - 9, 0)
+    power_of_sum(10, places, 9 - places)
+    last_digit_covers_what_was_dropped(instant, time, Int(10).power(9 - places))
+  }
+
+  if period.last is some(end) { end.date().year.equals_by_value(instant.date.year) }
 }

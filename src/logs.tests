@@ -1,10 +1,17 @@
+import ./chains { Range }
 import ./helpers { whole }
+
+type RatePart = Int where it > 0
 
 fn gps_weeks() -> LegacyClock {
   notation.read_clock("epoch=1980-01-06 rate=1/604800 wrap=1024")
 }
 
 fn fields_of(line: [u8]) -> Fields { read_fields(line, gps_weeks()) }
+
+fn any_entry() -> Text {
+  "5{each("", "\t", "\ta", "\t a ", "\t\t", "\ta\t", "\t\t1999-03-01..", "\ta\t1999-03-01")}"
+}
 
 test "the last two fields may be empty or absent" {
   expect fields_of(each("0x10", " 0x10\t", "0x10 \t \t ", "0x10\t\t\r"))
@@ -41,10 +48,6 @@ test "a CR anywhere in a name is blamed on the line's ending, whatever else is w
   }
 }
 
-fn any_entry() -> Text {
-  "5{each("", "\t", "\ta", "\t a ", "\t\t", "\ta\t", "\t\t1999-03-01..", "\ta\t1999-03-01")}"
-}
-
 test "however its lines end, a log has all its entries or else a refusal" {
   size = each(1..=2)
   var text = ""
@@ -72,4 +75,18 @@ test "a damaged line is read or refused, without a panic" (position: u8, damage:
   good = "-0x10\tname\t-4713-11-24T12:00:00.5..1999-03-01".bytes
   at = Int(position) % good.size
   _ = fields_of(concat([good[..at], damage, good[at + 1..]])) catch _ { return }
+}
+
+test "any time that's shown keeps its tick, as a FIRST, a LAST or both" (
+  count: Int,
+  ticks: RatePart,
+  seconds: RatePart,
+) {
+  clock =
+    notation.read_clock("epoch=1900-03-01 rate={ticks}/{seconds} wrap=none fictitious=1900-02-29")
+  tick = Range { first: whole(count), last: whole(count) }
+  shown = timestamp(rounding.down_to_nanosecond(clock.instant_at(tick.first)))
+  for known in ["{shown}..", "..{shown}", "{shown}..{shown}", shown] {
+    expect notation.read_period(known, clock.calendar).narrow(clock, tick) == tick
+  }
 }

@@ -5,8 +5,10 @@ import big { Integer }
 import cli
 import io
 import system
+import ./columns
 import ./descriptions
 import ./exact { Fraction }
+import ./lines { Line }
 import ./logs
 import ./notation { Mistake }
 import ./readings { Limits }
@@ -262,7 +264,7 @@ fn run(options: Options) -> u8 {
 
   // The header reaches standard output.
   claim if succeeds {
-    after Report.header returned text { Stdout.write(text) called }
+    after columns.header returned text { Stdout.write(text) called }
   }
 
   // A list that's incomplete never passes for a whole one.
@@ -315,7 +317,7 @@ fn explain_usage(reason: cli.Error) -> u8 {
 // Apart from the help, all that's written is the header and the text of the lines, each once.
 claim never uses Stdout except [io.with_stdout, cli.read, cli.report]
 
-claim never uses report.Line.write_to except [Report.write_candidate, Report.write_no_candidate]
+claim never uses Line.write_to except [Report.write_candidate, Report.write_no_candidate]
 claim never uses Report.write_candidate except [Report.write_count, Report.write_entry]
 claim never uses Report.write_no_candidate except [Report.write_count]
 claim never uses Report.write_count except [list_count]
@@ -325,8 +327,8 @@ claim never uses Report.write_entry except [list_log]
 claim never uses list_log except [run]
 claim never uses Report.write_header except [run]
 
-claim before Stdout.write(data) inside Report.write_header, report.Line.write_to {
-  not Stdout.write called and (Report.header returned data or report.Line.text returned data)
+claim before Stdout.write(data) inside Report.write_header, Line.write_to {
+  not Stdout.write called and (columns.header returned data or Line.text returned data)
 }
 
 // Each candidate's line is handed to standard output before the next one is looked for.

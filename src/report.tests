@@ -6,7 +6,6 @@ const tenths = "epoch=1900-03-01 rate=10 wrap=none fictitious=1900-02-29,1900-02
 const rounded_up = "time rounded up by 300000000 ns"
 const rounded_down = "time rounded down by 700000000 ns"
 
-type RatePart = Int where it > 0
 data Full {}
 
 fn lines(clock: Str, years: Str, count: Str, to: Str? = none, places: Places? = none) -> Text {
@@ -110,20 +109,6 @@ test "without places, a time is rounded down, even at the end of a year, and tha
     == "1\t0\t1970-01-01T00:00:00.016666666\ttime rounded down by 2/3 ns\n"
   expect lines("epoch=1970-01-01 rate=10^12 wrap=none", "1969", "-1")
     == "-1\t0\t1969-12-31T23:59:59.999999999\tbefore the epoch; time rounded down by 999/1000 ns\n"
-}
-
-test "any time that's shown keeps its tick, as a FIRST, a LAST or both" (
-  count: Int,
-  ticks: RatePart,
-  seconds: RatePart,
-) {
-  clock =
-    notation.read_clock("epoch=1900-03-01 rate={ticks}/{seconds} wrap=none fictitious=1900-02-29")
-  tick = Range { first: Integer.from_int(count), last: Integer.from_int(count) }
-  shown = timestamp(rounding.down_to_nanosecond(clock.instant_at(tick.first)))
-  for known in ["{shown}..", "..{shown}", "{shown}..{shown}", shown] {
-    expect notation.read_period(known, clock.calendar).narrow(clock, tick) == tick
-  }
 }
 
 // ---- Times with places ----

@@ -55,6 +55,7 @@ fn in_fewest_places(nanoseconds: Int) -> (Int, Places) {
   var units = nanoseconds, places: Places = 9
   while places > 0 and units % 10 == 0 {
     invariant units * 1_000_000_000 == nanoseconds * Int(10).power(places)
+    decreases places
 
     units /= 10
     places -= 1

@@ -1,4 +1,4 @@
-part of report
+part of logs
 
 // An instant is less than one last digit after its time in whole nanoseconds. That digit is worth
 // `unit` of them.

@@ -1,0 +1,68 @@
+// A line of output: columns with tabs between them, and then the notes.
+import ./exact { Fraction }
+
+// A note on rounding holds the nanoseconds, or the part of a tick, that were dropped or added.
+pub type Note =
+  | fictitious_day
+  | before_the_epoch
+  | time_rounded_down(Fraction)
+  | time_rounded_up(Fraction)
+  | count_rounded(Fraction)
+  | no_such_day
+  | no_candidate
+
+spec fn has_amount(text: [u8], before: [u8], amount: Fraction, after: [u8]) -> Bool {
+  text.size >= before.size + after.size
+    and text.starts_with(before)
+    and amount.is_written_as(text[before.size..text.size - after.size])
+    and text.ends_with(after)
+}
+
+fn Note.text(self) -> Text {
+  claim match self {
+    :fictitious_day => result == "fictitious day"
+    :before_the_epoch => result == "before the epoch"
+    :time_rounded_down(dropped) =>
+      dropped.numerator.value() < 0 or has_amount(result, "time rounded down by ", dropped, " ns")
+    :time_rounded_up(added) =>
+      added.numerator.value() < 0 or has_amount(result, "time rounded up by ", added, " ns")
+    :count_rounded(dropped) => dropped.numerator.value() < 0
+      or has_amount(result, "to_count rounded down by ", dropped, " tick")
+    :no_such_day => result == "the other clock has no such day"
+    :no_candidate => result == "no candidate in these years"
+  }
+
+  match self {
+    :fictitious_day => "fictitious day"
+    :before_the_epoch => "before the epoch"
+    :time_rounded_down(dropped) => "time rounded down by {dropped} ns"
+    :time_rounded_up(added) => "time rounded up by {added} ns"
+    :count_rounded(dropped) => "to_count rounded down by {dropped} tick"
+    :no_such_day => "the other clock has no such day"
+    :no_candidate => "no candidate in these years"
+  }
+}
+
+// A line, or a part of one. The notes come last. A column that has nothing to say holds a dash.
+// Columns are bytes, since an entry's name needn't be UTF-8.
+pub data Line { columns: List<List<u8>>, notes: List<Note> = [] }
+
+pub fn Line.append(edit self, take more: Line) {
+  @columns.append(more.columns)
+  @notes.append(more.notes)
+}
+
+pub fn Line.text(self) -> List<u8> {
+  spec notes = if @notes.is_empty() { "-" } else { @notes.map(note => note.text()).join("; ") }
+  claim result == @columns.join("\t") + "\t" + notes + "\n"
+
+  last = if @notes.is_empty() { "-" } else { @notes.map(note => note.text()).join("; ") }
+  @columns.join("\t") + "\t{last}\n".bytes
+}
+
+pub fn Line.write_to<E>(self, write: fn([u8]) fails E) {
+  claim before Line.text(line) { line == self }
+  claim Line.text.calls.size == 1
+
+  write(@text())
+}
