@@ -2,34 +2,41 @@
 import ./chains { Range }
 import ./clocks { Instant, LegacyClock }
 import ./exact { Fraction }
-import ./lines { Line, Note }
+import ./lines { Column, Line, Note }
 import ./logs { Entry }
 import ./restate
 import ./rounding { RoundedTime }
 import ./search { Candidate }
 import ./timestamps { timestamp }
 
-pub fn header(is_log: Bool, target: LegacyClock?) -> Text {
-  entry = if is_log { "entry\tcandidates\t" } else { "" }
-  "{entry}count\twraps\ttime{if target is none { "" } else { "\tto_count\tto_wraps" }}\tnotes\n"
+// A line's leading columns say whose candidate it has: a count's, or a log entry's.
+pub const count_titles: List<Text> = ["count"]
+pub const entry_titles: List<Text> = ["entry", "candidates", "count"]
+
+pub fn header(leading_titles: [Text], target: LegacyClock?) -> Text {
+  restated = if target is none { "" } else { "\tto_count\tto_wraps" }
+  "{leading_titles.join("\t")}\twraps\ttime{restated}\tnotes\n"
 }
 
-// The columns `entry`, `candidates` and `count`.
-pub fn entry_label(entry: Entry, wraps: Range) -> List<u8> {
-  spec name = if entry.fields.name.is_empty() {
-    signed_decimal(entry.line_number)
+// The leading columns for an entry that has a candidate for each of these numbers of wraps.
+pub fn of_entry(entry: Entry, wraps: Range) -> List<Column> {
+  claim result.size == 3
+  claim result[0]
+    == if entry.fields.name.is_empty() {
+      signed_decimal(entry.line_number)
+    } else {
+      entry.fields.name
+    }
+
+  claim result[1] == signed_decimal(wraps.count()) and result[2] == entry.fields.count_text
+
+  name = if entry.fields.name.is_empty() {
+    "{entry.line_number}".into_bytes()
   } else {
     entry.fields.name
   }
 
-  claim result == name + "\t" + signed_decimal(wraps.count()) + "\t" + entry.fields.label
-
-  rest = "\t{wraps.size()}\t{entry.fields.label}"
-  if entry.fields.name.is_empty() {
-    concat(["{entry.line_number}", rest])
-  } else {
-    concat([entry.fields.name, rest])
-  }
+  [name, "{wraps.size()}".into_bytes(), entry.fields.count_text.bytes]
 }
 
 spec fn is_amount(amount: Fraction, numerator: Int, denominator: Int) -> Bool {
@@ -133,9 +140,9 @@ fn reading_part(target: LegacyClock, instant: Instant) -> Line {
   }
 }
 
-// `label` is all that comes before the column `wraps`.
+// `shown` is the candidate's time, once it's been rounded.
 pub fn candidate_line(
-  label: [u8],
+  leading: [Column],
   candidate: Candidate,
   shown: RoundedTime,
   target: LegacyClock?,
@@ -143,26 +150,25 @@ pub fn candidate_line(
   proved require shown.is_within_its_day()
 
   spec time = time_part(candidate, shown)
-  claim result.columns.size > 0 and result.columns[0] == label
   claim if target is some(clock) {
     reading = reading_part(clock, candidate.instant)
-    result.columns[1..] == time.columns + reading.columns
+    result.columns == leading + time.columns + reading.columns
       and result.notes == time.notes + reading.notes
   } else {
-    result.columns[1..] == time.columns and result.notes == time.notes
+    result.columns == leading + time.columns and result.notes == time.notes
   }
 
-  var line = Line { columns: [label] }
+  var line = Line { columns: leading }
   line.append(time_part(candidate, shown))
   if target is some(clock) { line.append(reading_part(clock, candidate.instant)) }
   line
 }
 
-pub fn line_without_candidate(label: Str, target: LegacyClock?) -> Line {
-  claim result.columns == [label, "-", "-"] + if target is none { [] } else { ["-", "-"] }
+pub fn line_without_candidate(count_text: Str, target: LegacyClock?) -> Line {
+  claim result.columns == [count_text, "-", "-"] + if target is none { [] } else { ["-", "-"] }
   claim result.notes == [:no_candidate]
 
-  var line = Line { columns: [label.bytes, "-", "-"], notes: [:no_candidate] }
+  var line = Line { columns: [count_text.bytes, "-", "-"], notes: [:no_candidate] }
   if target is not none { line.columns += ["-", "-"] }
   line
 }

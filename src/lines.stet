@@ -43,9 +43,11 @@ fn Note.text(self) -> Text {
   }
 }
 
-// A line, or a part of one. The notes come last. A column that has nothing to say holds a dash.
-// Columns are bytes, since an entry's name needn't be UTF-8.
-pub data Line { columns: List<List<u8>>, notes: List<Note> = [] }
+// It's bytes, since an entry's name needn't be UTF-8. One that has nothing to say holds a dash.
+pub type Column = List<u8>
+
+// A line, or a part of one. The notes come last.
+pub data Line { columns: List<Column>, notes: List<Note> = [] }
 
 pub fn Line.append(edit self, take more: Line) {
   @columns.append(more.columns)

@@ -11,8 +11,8 @@ import ./rounding
 import ./spelling
 import ./timestamps { timestamp }
 
-// What one line says. `label` is the count as it was written, and `name` may be empty.
-pub data Fields { label: Text, count: Integer, name: List<u8>, known: Period }
+// What one line says. `count_text` is the count as it was written, and `name` may be empty.
+pub data Fields { count_text: Text, count: Integer, name: List<u8>, known: Period }
 
 // `position` is how many entries came before this one, including those that were refused.
 pub data Entry { line_number: Int, position: Size, fields: Fields }
@@ -38,8 +38,8 @@ pub spec fn is_entry(line: [u8], clock: LegacyClock) -> Bool {
 pub spec fn Fields.are_written_as(self, line: [u8]) -> Bool {
   opaque
   known = field(line, 2).trim().utf8_lossy()
-  @label == field(line, 0).trim().utf8_lossy()
-    and spelling.count_value(@label) == some(@count.value())
+  @count_text == field(line, 0).trim().utf8_lossy()
+    and spelling.count_value(@count_text) == some(@count.value())
     and @name == field(line, 1).trim_chars(" ")
     and descriptions.names_period(known, @known)
 }
@@ -84,11 +84,11 @@ fn read_fields(line: [u8], clock: LegacyClock) -> Fields {
   }
 
   if fields.size > 3 { fail Mistake { message: "there are more than three fields" } }
-  label = fields[0].trim().utf8_lossy()
-  count = notation.read_count(label, clock)
+  count_text = fields[0].trim().utf8_lossy()
+  count = notation.read_count(count_text, clock)
   known = (fields.get(2) else "").trim().utf8_lossy()
   Fields {
-    label,
+    count_text,
     count,
     name: name.trim_chars(" "),
     known: if known.is_empty() { Period {} } else { notation.read_period(known, clock.calendar) },

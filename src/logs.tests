@@ -15,7 +15,7 @@ fn any_entry() -> Text {
 
 test "the last two fields may be empty or absent" {
   expect fields_of(each("0x10", " 0x10\t", "0x10 \t \t ", "0x10\t\t\r"))
-    == Fields { label: "0x10", count: whole(16), name: [], known: Period {} }
+    == Fields { count_text: "0x10", count: whole(16), name: [], known: Period {} }
 }
 
 test "spaces around a field are ignored, and the rest of a name is kept byte for byte" {

@@ -95,7 +95,6 @@ spec fn Options.are_valid(self) -> Bool {
 spec fn Options.ask_for(self, report: Report) -> Bool {
   years = report.search.years
   descriptions.describes(@clock, report.search.clock)
-    and report.is_log == @log
     and report.places == spelling.places_value(@places else "")
     and spelling.years_value(@years) == some((years.first.value(), years.last.value()))
     and if @to is some(description) {
@@ -118,8 +117,8 @@ spec fn Options.ask_for_gap(self, max_gap: Fraction?) -> Bool {
 // for that message, to say where the count came from.
 fn list_count(report: Report, place: Str, text: Str, write: fn([u8]) fails io.Error) -> Bool {
   claim if succeeds { result == notation.is_count(text, report.search.clock) }
-  claim before Report.write_count(listed, label, count, _) {
-    listed == report and label == text and spelling.count_value(text) == some(count.value())
+  claim before Report.write_count(listed, count_text, count, _) {
+    listed == report and count_text == text and spelling.count_value(text) == some(count.value())
   }
 
   // No count is passed over in silence. It's listed once and in full, or it's reported.
@@ -239,9 +238,9 @@ fn run(options: Options) -> u8 {
   claim (fails Mistake { .. }) == not options.are_valid()
 
   // What's searched is what was asked for, and it's listed under one header.
-  claim before Report.write_count(report, label, count, _) {
+  claim before Report.write_count(report, count_text, count, _) {
     options.ask_for(report)
-      and spelling.count_value(label) == some(count.value())
+      and spelling.count_value(count_text) == some(count.value())
       and Report.write_header returned _
   }
 
@@ -262,7 +261,11 @@ fn run(options: Options) -> u8 {
   claim if succeeds and options.log { last list_log returned code and result == code }
   claim if succeeds and options.log { io.each_stdin_line.calls.size == 1 }
 
-  // The header reaches standard output.
+  // The header fits the kind of listing, and reaches standard output.
+  claim before Report.write_header(_, titles, _) {
+    titles == if options.log { columns.entry_titles } else { columns.count_titles }
+  }
+
   claim if succeeds {
     after columns.header returned text { Stdout.write(text) called }
   }
@@ -291,13 +294,14 @@ fn run(options: Options) -> u8 {
     fail in_option("--max-gap", e)
   }
 
-  report = Report { search: Search(clock, years), target, is_log: options.log, places }
+  report = Report { search: Search(clock, years), target, places }
   var exit_code: u8 = 0
   io.with_stdout(write => {
-    report.write_header(write)
     exit_code = if options.log {
+      report.write_header(columns.entry_titles, write)
       list_log(report, max_gap, logs.read(read_lines(), report.search.clock), write)
     } else {
+      report.write_header(columns.count_titles, write)
       list_counts(report, options.counts, write)
     }
   })

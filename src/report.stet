@@ -3,25 +3,20 @@ import big { Integer }
 import ./chains { Range }
 import ./clocks { Instant, LegacyClock }
 import ./columns
-import ./lines { Line }
+import ./lines { Column, Line }
 import ./logs { Entry }
 import ./rounding { Places, RoundedTime }
 import ./search { Candidate, Candidates, Search }
 
 // `target` is the clock to restate the candidates on, if there is one. Without `places`, times are
 // rounded down to the nanosecond.
-pub data Report {
-  search: Search,
-  target: LegacyClock?,
-  is_log: Bool = false,
-  places: Places? = none,
-}
+pub data Report { search: Search, target: LegacyClock?, places: Places? = none }
 
-pub fn Report.write_header<E>(self, write: fn([u8]) fails E) {
-  claim before columns.header(is_log, target) { is_log == @is_log and target == @target }
+pub fn Report.write_header<E>(self, leading_titles: [Text], write: fn([u8]) fails E) {
+  claim before columns.header(titles, target) { titles == leading_titles and target == @target }
   claim columns.header.calls.size == 1
 
-  write(columns.header(@is_log, @target))
+  write(columns.header(leading_titles, @target))
 }
 
 fn Report.shown_time(self, instant: Instant) -> RoundedTime {
@@ -36,37 +31,42 @@ fn Report.shown_time(self, instant: Instant) -> RoundedTime {
 
 // Claims can't see the calls of `write`, so they speak of the calls of these two, and of
 // Line.write_to.
-fn Report.write_candidate<E>(self, label: [u8], candidate: Candidate, write: fn([u8]) fails E) {
+fn Report.write_candidate<E>(
+  self,
+  leading: [Column],
+  candidate: Candidate,
+  write: fn([u8]) fails E,
+) {
   claim before columns.candidate_line(_, _, time, _) {
     Report.shown_time(self, candidate.instant) returned time
   }
 
   claim before Line.write_to(line, _) {
-    columns.candidate_line(label, candidate, _, @target) returned line
+    columns.candidate_line(leading, candidate, _, @target) returned line
   }
 
   claim Line.write_to.calls.size == 1 and succeeds == Line.write_to returned _
 
   shown = @shown_time(candidate.instant)
-  columns.candidate_line(label, candidate, shown, @target).write_to(write)
+  columns.candidate_line(leading, candidate, shown, @target).write_to(write)
 }
 
-fn Report.write_no_candidate<E>(self, label: Str, write: fn([u8]) fails E) {
+fn Report.write_no_candidate<E>(self, count_text: Str, write: fn([u8]) fails E) {
   claim before Line.write_to(line, _) {
-    columns.line_without_candidate(label, @target) returned line
+    columns.line_without_candidate(count_text, @target) returned line
   }
 
   claim Line.write_to.calls.size == 1 and succeeds == Line.write_to returned _
 
-  columns.line_without_candidate(label, @target).write_to(write)
+  columns.line_without_candidate(count_text, @target).write_to(write)
 }
 
-// Writes a line for each candidate, or one to say that there's none. `label` is the count as the
-// user wrote it.
-pub fn Report.write_count<E>(self, label: Str, count: Integer, write: fn([u8]) fails E) {
+// Writes a line for each candidate, or one to say that there's none. `count_text` is the count as
+// the user wrote it.
+pub fn Report.write_count<E>(self, count_text: Str, count: Integer, write: fn([u8]) fails E) {
   // Only a time in the years that the count could mean gets a line.
-  claim before Report.write_candidate(report, text, candidate, _) {
-    report == self and text == label and @search.admits(count, candidate)
+  claim before Report.write_candidate(report, given, candidate, _) {
+    report == self and given == [count_text] and @search.admits(count, candidate)
   }
 
   // Each line has a later date and time than all those before it, so none is listed twice.
@@ -90,7 +90,7 @@ pub fn Report.write_count<E>(self, label: Str, count: Integer, write: fn([u8]) f
   // The line that says there's none is true, and a count always gets one kind of line.
   claim before Report.write_no_candidate(report, text, _) {
     report == self
-      and text == label
+      and text == count_text
       and every wanted: Candidate { not @search.admits(count, wanted) }
   }
 
@@ -107,6 +107,7 @@ pub fn Report.write_count<E>(self, label: Str, count: Integer, write: fn([u8]) f
     after Report.write_candidate returned _ { search.Candidates.next called }
   }
 
+  leading: [Column; 1] = [count_text.bytes]
   var has_candidate = false
   spec all = @search.candidates(count)
   for candidate in @search.candidates(count) {
@@ -139,11 +140,11 @@ pub fn Report.write_count<E>(self, label: Str, count: Integer, write: fn([u8]) f
       search.wraps_follow_time(@search.clock, count, candidate, wanted)
     }
 
-    @write_candidate(label, candidate, write)
+    @write_candidate(leading, candidate, write)
     has_candidate = true
   }
 
-  if not has_candidate { @write_no_candidate(label, write) }
+  if not has_candidate { @write_no_candidate(count_text, write) }
 }
 
 // Writes a line for each of the entry's candidates that has one of these numbers of wraps.
@@ -151,9 +152,9 @@ pub fn Report.write_entry<E>(self, entry: Entry, wraps: Range, write: fn([u8]) f
   proved require search.are_possible(@search.clock, wraps)
 
   // Each number of wraps gets one line, in order, unless writing fails.
-  claim before Report.write_candidate(report, text, candidate, _) {
+  claim before Report.write_candidate(report, given, candidate, _) {
     report == self
-      and columns.entry_label(entry, wraps) returned text
+      and columns.of_entry(entry, wraps) returned given
       and search.could_mean(@search.clock, entry.fields.count, candidate)
       and wraps.has(candidate.wraps.value())
       and candidate.wraps.value() == wraps.first.value() + Report.write_candidate.calls.size
@@ -168,11 +169,11 @@ pub fn Report.write_entry<E>(self, entry: Entry, wraps: Range, write: fn([u8]) f
     after Report.write_candidate returned _ { search.Candidates.next called }
   }
 
-  label = columns.entry_label(entry, wraps)
+  leading = columns.of_entry(entry, wraps)
   for candidate in Candidates(@search.clock, entry.fields.count, wraps) {
     invariant _rest.wraps.first.value() == wraps.first.value() + Report.write_candidate.calls.size
     invariant _rest.wraps.last == wraps.last and Report.write_candidate.calls.size <= wraps.count()
 
-    @write_candidate(label, candidate, write)
+    @write_candidate(leading, candidate, write)
   }
 }
