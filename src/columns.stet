@@ -87,7 +87,7 @@ fn time_part(candidate: Candidate, shown: RoundedTime) -> Line {
 }
 
 // Whether the columns are what the counter shows after this many ticks, and how often it wrapped.
-spec fn is_reading(columns: [List<u8>], clock: LegacyClock, ticks: Int) -> Bool {
+spec fn are_count_and_wraps(columns: [List<u8>], clock: LegacyClock, ticks: Int) -> Bool {
   (count, wraps) = match clock.wrap {
     some(wrap) => (ticks.floor_mod(wrap.value()), ticks.floor_div(wrap.value()))
     none => (ticks, 0)
@@ -104,7 +104,7 @@ spec fn is_dropped_from(amount: Fraction, numerator: Int, denominator: Int) -> B
 }
 
 // The columns `to_count` and `to_wraps`, and their notes.
-fn reading_part(target: LegacyClock, instant: Instant) -> Line {
+fn restated_part(target: LegacyClock, instant: Instant) -> Line {
   spec parts = target.tick_parts(instant)
   spec parts_per_tick = target.parts_per_tick(instant)
 
@@ -113,7 +113,7 @@ fn reading_part(target: LegacyClock, instant: Instant) -> Line {
   }
 
   claim if target.calendar.counts(instant.date) {
-    is_reading(result.columns, target, parts.floor_div(parts_per_tick))
+    are_count_and_wraps(result.columns, target, parts.floor_div(parts_per_tick))
       and if parts.floor_mod(parts_per_tick) == 0 {
         result.notes.is_empty()
       } else {
@@ -121,21 +121,21 @@ fn reading_part(target: LegacyClock, instant: Instant) -> Line {
       }
   }
 
-  reading = restate.reading_at(target, instant)
+  restated = restate.count_at(target, instant)
     else return Line { columns: ["-", "-"], notes: [:no_such_day] }
-  proof exact.rounding_is_unique(reading.ticks, parts, parts_per_tick)
+  proof exact.rounding_is_unique(restated.ticks, parts, parts_per_tick)
   proof if target.wrap is some(wrap) {
     exact.division_is_unique(
-      reading.ticks.whole.value(),
+      restated.ticks.whole.value(),
       wrap.value(),
-      reading.wraps.value(),
-      reading.count.value(),
+      restated.wraps.value(),
+      restated.count.value(),
     )
   }
 
-  dropped = reading.ticks.dropped
+  dropped = restated.ticks.dropped
   Line {
-    columns: ["{reading.count}".into_bytes(), "{reading.wraps}".into_bytes()],
+    columns: ["{restated.count}".into_bytes(), "{restated.wraps}".into_bytes()],
     notes: if dropped.numerator.is_zero() { [] } else { [:count_rounded(dropped)] },
   }
 }
@@ -151,16 +151,16 @@ pub fn candidate_line(
 
   spec time = time_part(candidate, shown)
   claim if target is some(clock) {
-    reading = reading_part(clock, candidate.instant)
-    result.columns == leading + time.columns + reading.columns
-      and result.notes == time.notes + reading.notes
+    restated = restated_part(clock, candidate.instant)
+    result.columns == leading + time.columns + restated.columns
+      and result.notes == time.notes + restated.notes
   } else {
     result.columns == leading + time.columns and result.notes == time.notes
   }
 
   var line = Line { columns: leading }
   line.append(time_part(candidate, shown))
-  if target is some(clock) { line.append(reading_part(clock, candidate.instant)) }
+  if target is some(clock) { line.append(restated_part(clock, candidate.instant)) }
   line
 }
 

@@ -4,31 +4,32 @@ import ./clocks { Instant, LegacyClock }
 import ./exact { Rounded }
 
 // What a counter shows, how often it has wrapped, and the ticks in all that those stand for.
-pub data Reading { count: Integer, wraps: Integer, ticks: Rounded }
+pub data RestatedCount { count: Integer, wraps: Integer, ticks: Rounded }
 
 // A counter shows the last tick that it reached, so the count is rounded down. Returns none for a
 // fictitious day that this clock doesn't count.
-pub fn reading_at(clock: LegacyClock, instant: Instant) -> Reading? {
+pub fn count_at(clock: LegacyClock, instant: Instant) -> RestatedCount? {
   claim (result is not none) == clock.calendar.counts(instant.date)
-  claim if result is some(reading) {
-    reading.ticks.accounts_for(clock.tick_parts(instant), clock.parts_per_tick(instant))
-      and clock.shows(reading.count.value(), reading.wraps.value(), reading.ticks.whole.value())
+  claim if result is some(restated) {
+    restated.ticks.accounts_for(clock.tick_parts(instant), clock.parts_per_tick(instant))
+      and clock.shows(restated.count.value(), restated.wraps.value(), restated.ticks.whole.value())
   }
 
-  claim if result is some(reading) and clock.wrap is some(wrap) {
-    0 <= reading.count.value() < wrap.value()
+  claim if result is some(restated) and clock.wrap is some(wrap) {
+    0 <= restated.count.value() < wrap.value()
   }
 
   if not clock.calendar.has(instant.date) { return none }
   ticks = clock.ticks_at(instant).round_down()
-  wrap = clock.wrap else return Reading { count: ticks.whole, wraps: Integer.from_int(0), ticks }
+  wrap = clock.wrap
+    else return RestatedCount { count: ticks.whole, wraps: Integer.from_int(0), ticks }
   division = exact.divide(ticks.whole, wrap)
-  Reading { count: division.remainder, wraps: division.quotient, ticks }
+  RestatedCount { count: division.remainder, wraps: division.quotient, ticks }
 }
 
 // No tick is lost on the way to a date and back.
 pub proof fn round_trip_is_exact(clock: LegacyClock, ticks: Integer) {
-  claim reading_at(clock, clock.instant_at(ticks)) is some(reading)
-    and reading.ticks.whole.value() == ticks.value()
-    and reading.ticks.dropped.numerator.value() == 0
+  claim count_at(clock, clock.instant_at(ticks)) is some(restated)
+    and restated.ticks.whole.value() == ticks.value()
+    and restated.ticks.dropped.numerator.value() == 0
 }
