@@ -1,6 +1,9 @@
 // A line of output: columns with tabs between them, and then the notes.
 import ./exact { Fraction }
 
+// Most lines fit in this many bytes, and so are built without growing.
+const typical_line_size = 128
+
 // A note on rounding holds the nanoseconds, or the part of a tick, that were dropped or added.
 pub type Note =
   | fictitious_day
@@ -58,8 +61,24 @@ pub fn Line.text(self) -> List<u8> {
   spec notes = if @notes.is_empty() { "-" } else { @notes.map(note => note.text()).join("; ") }
   claim result == @columns.join("\t") + "\t" + notes + "\n"
 
-  last = if @notes.is_empty() { "-" } else { @notes.map(note => note.text()).join("; ") }
-  @columns.join("\t") + "\t{last}\n".bytes
+  var text = List<u8>()
+  text.reserve(typical_line_size)
+  for at, column in @columns {
+    invariant text == @columns[..at].join("\t")
+
+    if at > 0 { text.push('\t') }
+    text.extend(column)
+  }
+
+  text.push('\t')
+  if @notes.is_empty() {
+    text.push('-')
+  } else {
+    text.extend(@notes.map(note => note.text()).join("; "))
+  }
+
+  text.push('\n')
+  text
 }
 
 pub fn Line.write_to<E>(self, write: fn([u8]) fails E) {
