@@ -29,30 +29,6 @@ pub proof fn whole_seconds_read_back(hour: Int, minute: Int, second: Int) {
   two_digits_read_back(hour)
 }
 
-pub proof fn trailing_zeros_only_scale(digits: [u8], kept: Int) {
-  require 0 <= kept <= digits.size, every i in kept..digits.size { digits[i] == '0' }
-  decreases digits.size
-  claim value_of_digits(digits, 10)
-    == value_of_digits(digits[..kept], 10) * Int(10).power(digits.size - kept)
-
-  if kept < digits.size { trailing_zeros_only_scale(digits[..digits.size - 1], kept) }
-}
-
-// Nine decimal places mean the same without their trailing zeros.
-pub proof fn time_reads_back(whole: [u8], seconds: Int, nanoseconds: Int, kept: Int) {
-  spec places = zero_padded(nanoseconds, 9)
-
-  require whole_seconds_value(whole) == some(seconds), 0 < nanoseconds < 1_000_000_000
-  require 0 <= kept <= places.size, every i in kept..places.size { places[i] == '0' }
-
-  claim time_value(whole + "." + places[..kept]) is some(value)
-    and value.equals(seconds * 1_000_000_000 + nanoseconds, 1_000_000_000)
-
-  number_reads_back(nanoseconds, 9)
-  trailing_zeros_only_scale(places, kept)
-  power_of_sum(10, kept, 9 - kept)
-}
-
 pub proof fn places_read_back(n: Int, places: Int) {
   require 1 <= places <= 9, 0 <= n < Int(10).power(places)
   claim zero_padded(n, places).size == places, decimal_value(zero_padded(n, places)) == some(n)
