@@ -1,19 +1,35 @@
 # epochs
 
-Turns tick counts from old systems into Gregorian dates and times, or into counts on another clock.
-It lists every time that a count could mean within a range of years, oldest first, and flags days
-that never existed. Leap seconds and time zones are left out.
+`epochs` is a command for anyone who recovers old files and finds their times stored as counts of
+ticks. You describe the clock that made the counts, and give a plausible range of years. It converts
+each count into Gregorian dates and times, and can also restate it as a count on another clock.
 
-Build it with `stet release -o out/epochs`, and put out/ on your PATH.
+Most counters wrap back to zero, so one count can mean several times. Each time in your years that a
+count could mean is called a **candidate**. The command lists every candidate, oldest first, and
+never picks a favorite. Its arithmetic is exact, and it tells you whenever it rounds. Some systems
+counted days that never existed, such as February 29, 1900, and it flags a candidate that lands on
+such a **fictitious** day. It leaves out leap seconds and time zones.
+
+## Running it
+Build the command in this folder, and put it on your PATH:
+
+    stet release -o out/epochs
+    export PATH="$PWD/out:$PATH"
+
+It has two forms:
 
     epochs --clock CLOCK --years FIRST..LAST [--to CLOCK] [--places N] [COUNT...]
     epochs --clock CLOCK --years FIRST..LAST [--to CLOCK] [--places N] --log [--max-gap SECONDS]
 
-With no COUNT, it reads one from each line of standard input. With `--log`, it uses the order of
-those lines, and any dates that you know, to rule candidates out.
+The first lists the candidates of each COUNT. If you give no COUNT, it reads one from each line of
+standard input that isn't blank. The second reads a log of events, and uses their order and any
+dates that you know to rule candidates out. `epochs --help` sums up both.
 
-## Examples
-A GPS receiver's week number wraps at 1,024:
+The examples on this page run as they're shown, except that their output is lined up with spaces
+here, where the command prints tabs.
+
+A GPS receiver counts weeks from January 6, 1980, and its counter wraps at 1,024. So week 100 has
+three candidates from 1980 to 2030:
 
     $ epochs --clock 'epoch=1980-01-06 rate=1/604800 wrap=1024' --years 1980..2030 100
     count  wraps  time                 notes
@@ -30,7 +46,7 @@ Lotus 1-2-3 and Excel count February 29, 1900. Here their days are restated as U
     60     0      1900-02-29T00:00:00  -            -         fictitious day; the other clock has no such day
     61     0      1900-03-01T00:00:00  -2203891200  0         -
 
-A tick at 60 Hz isn't a whole number of nanoseconds:
+A tick at 60 Hz isn't a whole number of nanoseconds, so the notes say what rounding dropped:
 
     $ epochs --clock 'epoch=1971-01-01 rate=60 wrap=2^32' --years 1971..1974 0x10000
     count    wraps  time                           notes
@@ -38,6 +54,8 @@ A tick at 60 Hz isn't a whole number of nanoseconds:
     0x10000  1      1973-04-08T12:24:40.533333333  time rounded down by 1/3 ns
 
 ## Describing a clock
+A CLOCK is one argument that holds these fields, in any order, with spaces between them.
+
 | Field | Meaning |
 |-|-|
 | `epoch=` | The moment of tick 0, as `1970-01-01` or `2000-01-01T11:58:55.816` |
@@ -46,19 +64,31 @@ A tick at 60 Hz isn't a whole number of nanoseconds:
 | `fictitious=` | Optional. Days that the clock counted but that never existed, as `1900-02-29,2100-02-29` |
 
 Counts, rates and wraps are made of whole numbers of any size, written as `256`, `0x100`, `0o400` or
-`2^8`. A count may be negative. Years have no limit either. The Gregorian calendar is used for all
-of them, and the year before 1 is 0, so 4714 BC is `-4713`.
+`2^8`. An exponent is at most 9999, so a larger power has to be written in full. A count may be
+negative. It's refused if it's as large as the wrap value, ignoring its sign, since the counter
+couldn't have held it.
+
+Years have no limit. The Gregorian calendar is used for all of them, and the year before 1 is 0, so
+4714 BC is `-4713`.
 
 ## Output
-The columns are separated by tabs, and a dash stands for nothing. `wraps` is how many times the wrap
-value has to be added to the count, as it's written, to give the ticks since the epoch. `to_wraps`
-is the same for `to_count` on the other clock. Without `--places`, times are rounded down to the
-nanosecond. `to_count` is rounded down to a whole tick. The notes give the exact amount that was
-dropped. A count with no candidate gets a line that says so.
+Each candidate gets one line, and a count with no candidate gets a line that says so. The columns
+are separated by tabs, and a dash stands for nothing.
 
-It exits with 1 if it refused some count, after it has listed the others. It exits with 2 for a
-mistake in an option, or if reading or writing failed, and with 141 if its reader closed the pipe.
-`--help` and `-h` exit with 0, unless the help can't be written.
+- `count` is the count as you wrote it.
+- `wraps` is how many times the wrap value has to be added to that count to give the ticks since the
+  epoch.
+- `time` is the candidate. Without `--places`, it's rounded down to the nanosecond.
+- `to_count` and `to_wraps` are the count and the wraps on the clock that `--to` describes.
+  `to_count` is worked out from the exact time, and rounded down to a whole tick. Both are dashes on
+  a fictitious day that the other clock doesn't count.
+- `notes` flags a candidate that's on a fictitious day or before the epoch, and gives the exact
+  amount of any rounding.
+
+The command exits with 0 if all went well, and with 1 if it refused some count, after it has listed
+the others. It exits with 2 for a mistake in an option, or if reading or writing failed, with 3 if
+no times fit a log, and with 141 if its reader closed the pipe. `--help` and `-h` exit with 0,
+unless the help can't be written.
 
 ## Showing fewer places
 `--places N` rounds each time to the nearest N decimal places of a second. N is one digit, 0 to 9,
@@ -84,13 +114,13 @@ are each shown as `23:59:59` on their own day, with `time rounded down by 700000
 By itself, each count from a 32-bit millisecond counter has about 29 candidates in four years. But
 these four are in order, at most a week apart, and one was made in March 1999:
 
-    $ cat log.tsv
-    4000000000	start
-    4294000000	disk full
-    100000000	memo	1999-03-01..1999-03-31
-    704800000	stop
-    $ epochs --clock 'epoch=1998-01-01 rate=1000 wrap=2^32' --years 1998..2001 \
-        --log --max-gap 604800 < log.tsv
+    $ printf '%s\t%s\t%s\n' \
+        4000000000 start '' \
+        4294000000 'disk full' '' \
+        100000000 memo 1999-03-01..1999-03-31 \
+        704800000 stop '' |
+      epochs --clock 'epoch=1998-01-01 rate=1000 wrap=2^32' --years 1998..2001 \
+        --log --max-gap 604800
     entry      candidates  count       wraps  time                     notes
     start      1           4000000000  8      1999-03-20T23:28:58.368  -
     disk full  1           4294000000  8      1999-03-24T09:08:58.368  -
@@ -102,9 +132,9 @@ three fields, separated by tabs: COUNT, NAME and KNOWN. The last two may be empt
 spaces around a field are ignored. Names needn't be unique or UTF-8, and are printed byte for byte.
 Lines must end with LF or CR LF, and the CR of a CR LF is no part of a name.
 
-KNOWN is `FIRST..LAST`, with both ends included. Each end is written as an epoch is, and may be on
-one of the clock's fictitious days. One end may be left out, as in `..1999-03-31`, and a lone value
-is both ends.
+KNOWN is what you know of when the entry was made. It's written `FIRST..LAST`, with both ends
+included. Each end is written as an epoch is, and may be on one of the clock's fictitious days. One
+end may be left out, as in `..1999-03-31`, and a lone value is both ends.
 
 FIRST is an exact moment. A LAST without a time includes its whole day, and one with a time includes
 the whole of its last written digit. So `13:11:45` includes everything before `13:11:46`,
@@ -115,7 +145,8 @@ A time that's shown without `--places` is safe to give back as a FIRST, a LAST o
 `--places` has no effect on KNOWN, and **a time that was rounded up is later than its candidate.**
 As a FIRST or a lone value, it rules that candidate out.
 
-**Readings.** A reading takes one candidate for every entry, so that:
+**Readings.** A reading is one way to date the whole log. It takes one candidate for every entry, so
+that:
 - each lies within `--years` and its own KNOWN;
 - none is earlier than the one before it, though they may be equal;
 - with `--max-gap`, none is more than SECONDS after the one before it.
@@ -147,9 +178,9 @@ entries up to and including it have no reading. The mistake may be on that line 
 - The second field of a log's line is always a name, even if it looks like a date.
 
 ## What's proved
-These hold for every clock, count, log and range of years. The proofs begin once your input has
-been split into options and lines, so it's only tested that none is lost before then. A list is
-proved complete only if the run exits with 0 or 1.
+Stet's prover shows that the rules below hold for every clock, count, log and range of years. The
+proofs begin once your input has been split into options and lines. A list is proved complete only
+if the run exits with 0 or 1.
 
 **Input.** src/spelling.stet and src/descriptions.stet define what may be written, and its meaning.
 - The clock that's searched has exactly the epoch, rate, wrap and fictitious days in `--clock`, and
@@ -164,8 +195,7 @@ proved complete only if the run exits with 0 or 1.
 **Finding.**
 - Without `--log`, each time in your years that a count could mean gets exactly one line, and no
   other time does.
-- A count is said to have no candidate only if it has none. That this line is always printed when
-  it's due is only tested.
+- A count is said to have no candidate only if it has none.
 - A count's lines come oldest first, by their exact times. More wraps always mean a later time.
 - A candidate is exactly its number of ticks from the epoch, counting real days and the clock's
   fictitious ones. Its date is a real Gregorian day or one that was listed as fictitious.
@@ -184,8 +214,7 @@ proved complete only if the run exits with 0 or 1.
   number and how many candidates it has.
 - If there's no reading, no entry is listed, and the program finds the first line such that the
   entries up to and including it have none.
-- There are as many messages as refused lines, and one more if there's no reading. That they name
-  the right lines is only tested.
+- There are as many messages as refused lines, and one more if there's no reading.
 
 **Printing.**
 - A line shows the count as it was written, its wraps, its date and its time of day. Without
@@ -222,19 +251,35 @@ A fraction is reduced by the library's greatest common divisor, which isn't prov
 checks that it divides evenly, and would panic before it printed a wrong amount.
 
 ## What's only tested
-Besides what's named above:
-- Splitting the command line into options, and standard input into lines. Stet's libraries do both.
-- Collecting a log's lines into one list. The proofs about a log start from that list.
-- The text of the header and of error messages.
-- That fractions are in lowest terms, and that times without `--places` have no needless zeros.
-- That candidates which are ruled out take no time.
+These are tested, but not proved:
+- Nothing is lost when the command line is split into options, and standard input into lines. Stet's
+  libraries do both.
+- A log's lines are all collected into one list. The proofs about a log start from that list.
+- The line for a count with no candidate is always printed when it's due.
+- The header and the error messages have the right text, and a message names the right line.
+- Fractions are in lowest terms, and times without `--places` have no needless zeros.
+- The exit code is 141 when the reader closes the pipe.
+- Candidates that a log rules out take no time.
 
-test/reference.py compares standard output, standard error and the exit code with a separate model,
-on 600 random runs. It draws years up to 10^30 on both sides of zero, epochs that are far away or
-finer than a nanosecond, counts that are negative or refused, each way to write a number, and both
-ways to give counts. It does the same on 800 random logs, where the model tries every pair of
-neighbors' candidates, and only the messages' line numbers are compared. Then it tries 600 more of
-each with `--places`, including ties, and the midnights around fictitious days and at the end of the
-years. test/large.sh tries long lists, a count and a KNOWN of 20,000 digits, a log of 100,000
-entries, and getting 200,000 counts back from their rounded times. test/lost_output.py checks the
-exit code when each kind of output can't be written.
+The tests in src/ try each rule on chosen and generated cases, and the scripts in test/ run the
+built command.
+
+- test/reference.py compares standard output, standard error and the exit code with a separate, slow
+  model, which is test/model.py. It makes 600 random runs, with years up to 10^30 on both sides of
+  zero, epochs that are far away or finer than a nanosecond, counts that are negative or refused,
+  each way to write a number, and both ways to give counts. It does the same on 800 random logs,
+  where the model tries every pair of neighbors' candidates, and a message is compared only by its
+  line number. Then it tries 600 more of each with `--places`, including ties, and the midnights
+  around fictitious days and at the end of the years.
+- test/large.sh tries long lists, a count and a KNOWN of 20,000 digits, a log of 100,000 entries,
+  and getting 200,000 counts back from their rounded times.
+- test/lost_output.py checks the exit code when each kind of output can't be written.
+- test/run.sh tries a name that isn't UTF-8, an endless list, and input that can't be read.
+
+## Changing it
+SPEC.md is the owner's brief, and NOTES.md has the rules that must always hold, and the finer ones
+that this page leaves out. Start reading at src/main.stet. Each module begins with a comment that
+gives its job. To check a change, run both of these:
+
+    stet prove --thorough
+    stet test --thorough --scripts
