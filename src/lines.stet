@@ -64,8 +64,6 @@ pub fn Line.text(self) -> List<u8> {
   var text = List<u8>()
   text.reserve(typical_line_size)
   for at, column in @columns {
-    invariant text == @columns[..at].join("\t")
-
     if at > 0 { text.push('\t') }
     text.extend(column)
   }

@@ -119,7 +119,6 @@ pub fn to_nearest(instant: Instant, places: Places, search: Search) -> RoundedTi
   claim if search.years.include(instant) { search.years.include_day(result.date) }
   claim result.date.exists() == instant.date.exists()
 
-  proof power_grows_with_exponent(10, places, 9)
   per_second = Int(10).pow(places)
   nearest = instant.seconds.mul_int(per_second).nearest()
   units = nearest.to_int() else panic("a day's nanoseconds fit in an Int")
@@ -135,7 +134,6 @@ pub fn to_nearest(instant: Instant, places: Places, search: Search) -> RoundedTi
 
 // Moves the instant to this many units after its own day began.
 fn moved_to(instant: Instant, units: Int, places: Places) -> RoundedTime {
-  proof power_grows_with_exponent(10, places, 9)
   per_second = Integer.from_int(Int(10).pow(places))
   time = Fraction { numerator: Integer.from_int(units), denominator: per_second }
   added = time.sub(instant.seconds).mul_int(nanoseconds_per_second)

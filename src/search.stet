@@ -83,8 +83,6 @@ fn first_tick_of_year(clock: LegacyClock, year: Integer) -> Integer {
       (ticks.value() >= first.value()) == (instant.date.year.value() >= year.value())
     }
   } by {
-    spec tick = Whole { value: ticks.value() }
-    prove (tick.value >= first.value()) == (clock.overshoot(tick.value, start) >= 0)
     year_starts_on_january_0(clock, start, instant, ticks.value())
   }
 
